@@ -1,0 +1,13 @@
+# Notes
+
+## Open questions about the spec
+- **What if no zone owns a scoped group?** It's refused, since nothing is known to keep it in. That refusal names the field and the group, and has no boundary to name.
+- **What if several zones own it?** The spec speaks of one zone, but its rule for owning lets prefixes overlap. The group has to be filtered at every boundary of every zone that owns it, and not just the one with the longest prefix.
+- **What if a zone has no boundaries?** It's taken to be an isolated network, with no edge to leak past, so its groups are accepted. The list of boundaries has no default, so an operator has to write the empty list on purpose.
+
+## Rules that must always hold
+1. If my configuration is accepted, each of its scoped groups has a zone, and every boundary of that zone filters it.
+2. No group address field is overlooked, however deep it is in my configuration.
+3. An address is scoped exactly when its top eight bits are 239, and no other address is ever refused on scope grounds.
+4. A zone owns an address exactly when the zone's prefix matches its leading bits.
+5. A refusal names the field, the group and the boundary of every leak, and blames nothing that's sound.
