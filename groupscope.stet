@@ -5,4 +5,6 @@ pub module
 
 must be proved
 
-part addresses
+part addresses, notation
+
+import addr

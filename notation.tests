@@ -1,0 +1,37 @@
+test "groups and prefixes are written in dotted decimal" {
+  expect Group.parse("239.1.2.3") == Group(239, 1, 2, 3)
+  expect "{Group(239, 1, 2, 3)}" == "239.1.2.3"
+  expect Prefix.parse("239.192.0.0/14") == Prefix(Group(239, 192, 0, 0), 14)
+  expect "{Prefix(Group(239, 192, 0, 0), 14)}" == "239.192.0.0/14"
+}
+
+test "a lone address is a prefix for just that group" {
+  expect Prefix.parse("239.1.2.3") == Prefix(Group(239, 1, 2, 3), 32)
+}
+
+test "a malformed group isn't read" {
+  text =
+    each("", "239.1.2", "239.1.2.256", "0239.1.2.3", "239.1.2.03", " 239.1.2.3", "239.1.2.3/32")
+  expect Group.parse(text) is none
+}
+
+test "a malformed prefix isn't read" {
+  expect Prefix.parse(each("", "/8", "239.0.0.0/", "239.0.0.0/33", "239.0.0.0/-1")) is none
+}
+
+test "a prefix with bits set past its length isn't read" {
+  expect Prefix.parse(each("239.1.2.3/8", "239.0.0.1/31", "239.0.0.0/0")) is none
+}
+
+test "IPv6 isn't read, even if it holds an IPv4 address" {
+  expect Group.parse(each("ff05::1", "::ffff:239.1.2.3")) is none
+  expect Prefix.parse(each("ff05::/16", "::ffff:239.0.0.0/104")) is none
+}
+
+test "what's printed reads back" (group: Group) {
+  expect Group.parse("{group}") == group
+  for length in 0..=32 {
+    prefix = Prefix(Group { bits: group.bits & mask(length) }, length)
+    expect Prefix.parse("{prefix}") == prefix
+  }
+}
