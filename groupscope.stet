@@ -5,6 +5,6 @@ pub module
 
 must be proved
 
-part addresses, notation
+part addresses, notation, zones
 
 import addr

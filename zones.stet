@@ -1,0 +1,114 @@
+// The operator's zones, and the rule that keeps a scoped group inside its own.
+
+part of groupscope
+
+// A region that the groups in `prefix` are meant to stay inside. `boundaries` has no default, since
+// an empty list says that the zone is isolated, and then nothing can leak from it.
+pub data Zone { name: Text, prefix: Prefix, boundaries: List<Boundary> }
+
+// An interface on a zone's edge. It stops a group that matches any of `filters`, and passes the
+// rest.
+pub data Boundary { name: Text, filters: List<Prefix> }
+
+// A group, and where the configuration has it, such as `feeds[2].group`.
+pub data Field { path: Text, group: Group }
+
+// A reason to refuse a configuration. A `no_zone` is a scoped group that no zone owns.
+pub type Problem = leak(Leak) | no_zone(Field)
+
+// The zone owns the field's group, and this boundary of it lets the group through.
+pub data Leak { field: Field, zone: Text, boundary: Text }
+
+// Everything that's wrong with a configuration, in the order of its fields.
+pub data Refused { problems: List<Problem> }
+
+pub fn Zone.owns(self, group: Group) -> Bool {
+  claim result == has_prefix(group, @prefix)
+
+  @prefix.matches(group)
+}
+
+pub fn Boundary.stops(self, group: Group) -> Bool {
+  claim result == is_filtered(group, self)
+
+  @filters.any(filter => filter.matches(group))
+}
+
+// Checks groups that the caller has already listed.
+pub fn check_fields(fields: [Field], zones: [Zone]) fails Refused {
+  claim succeeds == every field in fields { is_allowed(field.group, zones) }
+  claim if fails Refused { problems } {
+    (every problem in problems {
+      any field in fields { is_real(problem, field, zones) }
+    }) and every field in fields { reports_all(problems, field, zones) }
+  }
+
+  problems = fields.flat_map(field => problems_of(field, zones))
+  if not problems.is_empty() { fail Refused { problems } }
+}
+
+// Every zone that owns the group counts, and not just the narrowest. The same prefix is often
+// reused at several sites, and a configuration doesn't say which one it will run at.
+fn problems_of(field: Field, zones: [Zone]) -> List<Problem> {
+  claim result.is_empty() == is_allowed(field.group, zones)
+  claim every problem in result { is_real(problem, field, zones) }
+  claim reports_all(result, field, zones)
+
+  if not field.group.is_admin_scoped() { return [] }
+  if not zones.any(zone => zone.owns(field.group)) { return [:no_zone(field)] }
+  zones.flat_map(zone => if zone.owns(field.group) { zone.leaks_of(field) } else { [] })
+}
+
+fn Zone.leaks_of(self, field: Field) -> List<Problem> {
+  @boundaries.filter_map(boundary => {
+    if boundary.stops(field.group) { return none }
+    Problem.leak(Leak { field, zone: @name, boundary: boundary.name })
+  })
+}
+
+// The claims' definitions, which call none of the code above.
+
+pub spec fn is_filtered(group: Group, boundary: Boundary) -> Bool {
+  any filter in boundary.filters { has_prefix(group, filter) }
+}
+
+pub spec fn has_zone(group: Group, zones: [Zone]) -> Bool {
+  any zone in zones { has_prefix(group, zone.prefix) }
+}
+
+pub spec fn leaks(group: Group, zone: Zone, boundary: Boundary) -> Bool {
+  starts_with_239(group) and has_prefix(group, zone.prefix) and not is_filtered(group, boundary)
+}
+
+pub spec fn is_allowed(group: Group, zones: [Zone]) -> Bool {
+  (not starts_with_239(group) or has_zone(group, zones)) and every zone in zones {
+    every boundary in zone.boundaries { not leaks(group, zone, boundary) }
+  }
+}
+
+// Whether the problem is about this field, and all that it says is true.
+pub spec fn is_real(problem: Problem, field: Field, zones: [Zone]) -> Bool {
+  match problem {
+    :no_zone(blamed) =>
+      blamed == field and starts_with_239(field.group) and not has_zone(field.group, zones)
+    :leak(leak) => leak.field == field and any zone in zones {
+      zone.name == leak.zone and any boundary in zone.boundaries {
+        boundary.name == leak.boundary and leaks(field.group, zone, boundary)
+      }
+    }
+  }
+}
+
+// Whether the list has everything that's wrong with this field.
+pub spec fn reports_all(problems: [Problem], field: Field, zones: [Zone]) -> Bool {
+  (if starts_with_239(field.group) and not has_zone(field.group, zones) {
+    problems.has(:no_zone(field))
+  })
+    and every zone in zones {
+      every boundary in zone.boundaries {
+        if leaks(field.group, zone, boundary) {
+          problems.has(:leak(Leak { field, zone: zone.name, boundary: boundary.name }))
+        }
+      }
+    }
+}
