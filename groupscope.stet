@@ -5,6 +5,15 @@ pub module
 
 must be proved
 
-part addresses, notation, zones
+part addresses, notation, walk, zones
 
 import addr
+import type_parts { Optional }
+
+// Finds every Group in a configuration, and refuses it unless each scoped one has a zone, and is
+// filtered at every boundary of each zone that owns it.
+pub fn check_config(config: any Config, zones: [Zone]) fails Refused {
+  claim succeeds == every field in find_groups(config) { is_allowed(field.group, zones) }
+
+  check_fields(find_groups(config), zones)
+}

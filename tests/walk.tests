@@ -1,0 +1,123 @@
+// These import the package as a user does, so they see only what a user's types would get.
+import groupscope {
+  Boundary, Config, Field, Group, Leak, Prefix, Refused, Zone, check_config, find_groups,
+}
+
+const group = Group(239, 1, 2, 3)
+
+fn paths(config: any Config) -> List<Text> { find_groups(config).map(field => field.path) }
+
+data Feed { name: Text, group: Group, backup: Group? = none }
+data Video { is_on: Bool, feeds: List<Feed> }
+data Station { discovery: Group, port: Int, video: Video }
+
+fn station() -> Station {
+  news = Feed { name: "news", group: Group(239, 1, 0, 1) }
+  sport = Feed { name: "239.9.9.9", group: Group(239, 1, 0, 2), backup: Group(239, 1, 200, 2) }
+  Station {
+    discovery: Group(224, 0, 0, 251),
+    port: 5004,
+    video: Video { is_on: true, feeds: [news, sport] },
+  }
+}
+
+test "groups are found through sections, lists and optionals, and text is left alone" {
+  expect find_groups(station()) == [
+    Field { path: "discovery", group: Group(224, 0, 0, 251) },
+    Field { path: "video.feeds[0].group", group: Group(239, 1, 0, 1) },
+    Field { path: "video.feeds[1].group", group: Group(239, 1, 0, 2) },
+    Field { path: "video.feeds[1].backup", group: Group(239, 1, 200, 2) },
+  ]
+}
+
+fn campus(filter: Prefix) -> Zone {
+  Zone {
+    name: "campus",
+    prefix: Prefix(Group(239, 1, 0, 0), 16),
+    boundaries: [Boundary { name: "wan", filters: [filter] }],
+  }
+}
+
+test "a configuration is refused for a leak deep inside it" {
+  check_config(station(), [campus(Prefix(Group(239, 1, 0, 0), 16))])
+
+  field = Field { path: "video.feeds[1].backup", group: Group(239, 1, 200, 2) }
+  refused = Refused { problems: [:leak(Leak { field, zone: "campus", boundary: "wan" })] }
+  expect check_config(station(), [campus(Prefix(Group(239, 1, 0, 0), 17))]) fails refused
+}
+
+type Output = off | single(Group) | pair(Group, Group) | weighted(weight: Int, to: Group)
+data Encoder { output: Output }
+
+test "a variant's path has its case" {
+  expect paths(Encoder { output: :off }).is_empty()
+  expect paths(Encoder { output: :single(group) }) == ["output.single"]
+  expect paths(Encoder { output: :pair(group, group) }) == ["output.pair.0", "output.pair.1"]
+  expect paths(Encoder { output: :weighted(1, group) }) == ["output.weighted.to"]
+}
+
+type Control = distinct Group
+type Scoped = Group where it.is_admin_scoped()
+
+data Wrapped {
+  control: Control,
+  scoped: Scoped,
+  boxed: Box<Group>,
+  frozen: Frozen<Group>,
+  pair: (Int, Group),
+}
+
+test "groups are found inside wrappers and tuples" {
+  wrapped = Wrapped {
+    control: Control(group),
+    scoped: group,
+    boxed: Box.of(group),
+    frozen: Frozen.of(group),
+    pair: (1, group),
+  }
+
+  expect paths(wrapped) == ["control", "scoped", "boxed", "frozen", "pair.1"]
+}
+
+type Private { group: Group, retired: Group? = none }
+
+Private is Config {
+  may read
+  skip retired
+}
+
+test "a type can lend its private fields, and leave one out" {
+  expect paths(Private { group, retired: group }) == ["group"]
+}
+
+data Site { zones: List<Zone>, group: Group }
+
+test "a configuration's own zones aren't taken for groups" {
+  expect paths(Site { zones: [campus(Prefix(group, 32))], group }) == ["group"]
+}
+
+data Section { group: Group?, output: Output, sections: List<Section> }
+
+fn listed_by_hand(section: Section, path: Str) -> List<Field> {
+  var fields = List<Field>()
+  if section.group is some(own) { fields.push(Field { path: "{path}group", group: own }) }
+  match section.output {
+    :off => {}
+    :single(to) => fields.push(Field { path: "{path}output.single", group: to })
+    :weighted(_, to) => fields.push(Field { path: "{path}output.weighted.to", group: to })
+    :pair(first, second) => {
+      fields.push(Field { path: "{path}output.pair.0", group: first })
+      fields.push(Field { path: "{path}output.pair.1", group: second })
+    }
+  }
+
+  for index, inner in section.sections {
+    fields.append(listed_by_hand(inner, "{path}sections[{index}]."))
+  }
+
+  fields
+}
+
+test "the walk of any tree of sections matches one that's written by hand" (root: Section) {
+  expect find_groups(root) == listed_by_hand(root, "")
+}
