@@ -5,10 +5,14 @@ pub module
 
 must be proved
 
-part addresses, notation, walk, zones
+part addresses, notation, walk, standard_types, zones
 
 import addr
-import type_parts { Optional }
+import net
+import settings
+import system
+import time
+import type_parts { Array, Optional, Read, Slice }
 
 // Finds every Group in a configuration, and refuses it unless each scoped one has a zone, and is
 // filtered at every boundary of each zone that owns it.

@@ -26,6 +26,16 @@ pub Group is Config {
   }
 }
 
+// Marks a type that holds no group address, so that the search stops there.
+trait Leaf {}
+
+every Leaf is Config {
+  fn collect_groups(self, _: Str, edit _: List<Field>) {}
+}
+
+// Nothing is sent to the Group inside a Prefix, so a configuration can carry its own zones.
+pub Prefix is Leaf
+
 every record of Config is Config {
   fn collect_groups(self, path: Str, edit found: List<Field>) {
     for part in Self {
@@ -58,19 +68,6 @@ every wrapper of Config is Config {
   }
 }
 
-// The block for variants would put `.some` in the path.
-pub Optional<T: Config> is Config {
-  fn collect_groups(self, path: Str, edit found: List<Field>) {
-    if self is some(value) { value.collect_groups(path, edit found) }
-  }
-}
-
-pub List<T: Config> is Config {
-  fn collect_groups(self, path: Str, edit found: List<Field>) {
-    for index, item in self { item.collect_groups("{path}[{index}]", edit found) }
-  }
-}
-
 fn named_path(path: Str, name: Str) -> Text {
   if path.is_empty() { name } else { "{path}.{name}" }
 }
@@ -78,22 +75,4 @@ fn named_path(path: Str, name: Str) -> Text {
 // A part that has no name, such as a tuple's, goes by its position.
 fn part_path(path: Str, name: Str, index: Int) -> Text {
   if name.is_empty() { named_path(path, "{index}") } else { named_path(path, name) }
-}
-
-// These hold no group address. A Prefix has a Group inside it, but nothing is sent to that, so a
-// configuration can carry its own zones.
-pub Prefix is Config {
-  fn collect_groups(self, _: Str, edit _: List<Field>) {}
-}
-
-pub Bool is Config {
-  fn collect_groups(self, _: Str, edit _: List<Field>) {}
-}
-
-pub Int is Config {
-  fn collect_groups(self, _: Str, edit _: List<Field>) {}
-}
-
-pub Text is Config {
-  fn collect_groups(self, _: Str, edit _: List<Field>) {}
 }

@@ -1,0 +1,74 @@
+import addr
+import groupscope { Config, Field, Group, find_groups }
+import net
+import settings
+import system
+import time
+import uuid
+
+const first = Group(239, 0, 0, 1)
+const second = Group(239, 0, 0, 2)
+
+data Holder<T> { items: T }
+
+test "each kind of sequence is searched, by position" {
+  expected = [Field { path: "items[0]", group: first }, Field { path: "items[1]", group: second }]
+  groups = [first, second]
+  var queue = Deque<Group>()
+  queue.push_back(second)
+  queue.push_front(first)
+  expect find_groups(Holder { items: groups }) == expected
+  expect find_groups(Holder { items: groups[..] }) == expected
+  expect find_groups(Holder { items: groups.list() }) == expected
+  expect find_groups(Holder { items: Set.of(groups) }) == expected
+  expect find_groups(Holder { items: queue }) == expected
+}
+
+test "a map's values are searched, by key" {
+  items = Map<Text, List<Group>>.of_pairs([("east", []), ("west", [first, second])])
+  expect find_groups(Holder { items }) == [
+    Field { path: "items[west][0]", group: first },
+    Field { path: "items[west][1]", group: second },
+  ]
+}
+
+test "a map's keys are searched too" {
+  expect find_groups(Holder { items: Map.of_pairs([(first, second)]) }) == [
+    Field { path: "items.keys[239.0.0.1]", group: first },
+    Field { path: "items[239.0.0.1]", group: second },
+  ]
+}
+
+data Borrower { holder: read Holder<Group> }
+
+test "a borrowed section is searched" {
+  holder = Holder { items: first }
+  expect find_groups(Borrower { holder }) == [Field { path: "holder.items", group: first }]
+}
+
+type Usd = Decimal(2)
+type PortId = index of Switch.ports
+data Switch { ports: List<Text> }
+
+data Ordinary {
+  integers: (i8, i16, i32, Int, i128, u8, u16, u32, u64, Size),
+  numbers: (F32, F64, Usd, PortId),
+  words: (Bool, Char, Str, Text, uuid.Uuid),
+  times: (
+    Duration,
+    Moment,
+    time.Date,
+    time.TimeOfDay,
+    time.Timestamp,
+    time.Seconds,
+    time.Milliseconds,
+  ),
+  addresses: (addr.Addr, addr.Net, addr.Endpoint, net.Host, net.Port, net.Address, Url),
+  local: (Path, system.Setting, settings.Secret),
+}
+
+// Most of this test is that it compiles.
+test "a configuration can hold the usual types beside its groups" {
+  config = Holder<(Ordinary?, Group)> { items: (none, first) }
+  expect find_groups(config) == [Field { path: "items.1", group: first }]
+}
