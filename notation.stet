@@ -1,4 +1,4 @@
-// How groups and prefixes are written, in messages and in JSON or any other format.
+// How groups and prefixes are written, in JSON or any other format, and how a refusal is worded.
 
 part of groupscope
 
@@ -33,4 +33,19 @@ pub Prefix is Shown, FromText {
 
   fn text(self) -> Text { "{@first}/{@length}" }
   fn read(text: Str) -> Prefix? { Prefix.parse(text) }
+}
+
+// A LogLine escapes names and map keys, so that one can't pass for a line of its own.
+pub Problem is Shown {
+  fn text(self) -> LogLine {
+    match self {
+      :leak(Leak { field, zone, boundary }) => "field {field.path}: group {field.group} leaks out of zone {zone} through boundary {boundary}"
+      :no_zone(field) => "field {field.path}: group {field.group} is scoped, but no zone owns it"
+    }
+  }
+}
+
+// One line for each problem.
+pub Refused is Shown {
+  fn text(self) -> Text { @problems.map(problem => "{problem}").join("\n") }
 }

@@ -35,3 +35,22 @@ test "what's printed reads back" (group: Group) {
     expect Prefix.parse("{prefix}") == prefix
   }
 }
+
+test "a refusal names each field, group and boundary" {
+  backup = Field { path: "feeds[1].backup", group: Group(239, 1, 200, 2) }
+  control = Field { path: "control", group: Group(239, 9, 0, 1) }
+  refused = Refused {
+    problems: [:leak(Leak { field: backup, zone: "campus", boundary: "wan0" }), :no_zone(control)],
+  }
+
+  expect "{refused}".lines() == [
+    `field "feeds[1].backup": group 239.1.200.2 leaks out of zone campus through boundary wan0`,
+    "field control: group 239.9.0.1 is scoped, but no zone owns it",
+  ]
+}
+
+test "a name can't add a line to a refusal" {
+  field = Field { path: "feeds[a\nb]", group: Group(239, 1, 2, 3) }
+  refused = Refused { problems: [:leak(Leak { field, zone: "c\nd", boundary: "e\nf" })] }
+  expect "{refused}".lines().size == 1
+}
