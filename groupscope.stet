@@ -9,7 +9,6 @@ part addresses, notation, walk, standard_types, zones
 
 import addr
 import net
-import settings
 import system
 import time
 import type_parts { Array, Optional, Read, Slice }

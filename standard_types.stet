@@ -81,7 +81,6 @@ pub Path is Leaf
 pub Url is Leaf
 pub net.Host is Leaf
 pub system.Setting is Leaf
-pub settings.Secret is Leaf
 
 every Decimal is Config {
   fn collect_groups(self, _: Str, edit _: List<Field>) {}

@@ -64,11 +64,20 @@ data Ordinary {
     time.Milliseconds,
   ),
   addresses: (addr.Addr, addr.Net, addr.Endpoint, net.Host, net.Port, net.Address, Url),
-  local: (Path, system.Setting, settings.Secret),
+  local: (Path, system.Setting),
 }
 
 // Most of this test is that it compiles.
 test "a configuration can hold the usual types beside its groups" {
   config = Holder<(Ordinary?, Group)> { items: (none, first) }
   expect find_groups(config) == [Field { path: "items.1", group: first }]
+}
+
+// Secret has no line, since a package has to be trusted before it can import `settings`.
+data Sender { key: settings.Secret?, group: Group }
+
+Sender is Config { skip key }
+
+test "a configuration with a secret skips it" {
+  expect find_groups(Sender { key: none, group: first }) == [Field { path: "group", group: first }]
 }
