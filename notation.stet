@@ -45,7 +45,7 @@ pub Problem is Shown {
   }
 }
 
-// One line for each problem.
+// It's all one line, since a failure that reaches the end of main is logged as one.
 pub Refused is Shown {
-  fn text(self) -> Text { @problems.map(problem => "{problem}").join("\n") }
+  fn text(self) -> Text { @problems.map(problem => "{problem}").join("; ") }
 }

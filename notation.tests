@@ -43,7 +43,7 @@ test "a refusal names each field, group and boundary" {
     problems: [:leak(Leak { field: backup, zone: "campus", boundary: "wan0" }), :no_zone(control)],
   }
 
-  expect "{refused}".lines() == [
+  expect "{refused}".split_text("; ").list() == [
     `field "feeds[1].backup": group 239.1.200.2 leaks out of zone campus through boundary wan0`,
     "field control: group 239.9.0.1 is scoped, but no zone owns it",
   ]
