@@ -1,0 +1,45 @@
+import server/scenarios { CommandResult, run_command }
+
+const station: [u8] = embed "station.json"
+const network: [u8] = embed "network.json"
+
+fn run_demo(station_json: Str, network_json: Str, check_result: fn(CommandResult)) {
+  files = [("station", station_json.bytes), ("network", network_json.bytes)]
+  scenarios.run(
+    main,
+    autostart: false,
+    files: files,
+    () => check_result(run_command("station network")),
+  )
+}
+
+test "the sample station is refused" with scenarios {
+  stdout = """
+    field "channels[1].backup": group 239.1.200.2 leaks out of zone campus through boundary lab1
+    field "channels[2].group": group 239.9.0.1 is scoped, but no zone owns it
+
+    """
+  run_demo(station.utf8_lossy(), network.utf8_lossy(), outcome => {
+    expect outcome == CommandResult { exit_code: 1, stdout }
+  })
+}
+
+test "it's accepted once the filter is widened and the stray group is moved" with scenarios {
+  moved = station.utf8_lossy().replace("239.9.0.1", "239.1.0.3")
+  run_demo(moved, network.utf8_lossy().replace("/17", "/16"), outcome => {
+    expect outcome == CommandResult { stdout: "accepted\n" }
+  })
+}
+
+test "a zone can't leave out its boundaries" {
+  expect json.decode_strict<Network>(
+    `{"zones":[{"name":"a","prefix":"239.0.0.0/8"}]}`
+  ) fails json.Error { path: "zones[0].boundaries", .. }
+}
+
+test "a bad group is reported with its field" {
+  expect json.decode_strict<Station>(`{"discovery":"239.1.2","channels":[]}`) fails json.Error {
+    path: "discovery",
+    ..,
+  }
+}
