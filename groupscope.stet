@@ -16,7 +16,10 @@ import type_parts { Array, Optional, Read, Slice }
 // Finds every Group in a configuration, and refuses it unless each scoped one has a zone, and is
 // filtered at every boundary of each zone that owns it.
 pub fn check_config(config: any Config, zones: [Zone]) fails Refused {
-  claim succeeds == every field in find_groups(config) { is_allowed(field.group, zones) }
+  spec fields = find_groups(config)
+
+  claim succeeds == every field in fields { is_allowed(field.group, zones) }
+  claim if fails Refused { problems } { is_exact_report(problems, fields, zones) }
 
   check_fields(find_groups(config), zones)
 }

@@ -37,10 +37,27 @@ pub fn Boundary.stops(self, group: Group) -> Bool {
 // Checks groups that the caller has already listed.
 pub fn check_fields(fields: [Field], zones: [Zone]) fails Refused {
   claim succeeds == every field in fields { is_allowed(field.group, zones) }
-  claim if fails Refused { problems } {
-    (every problem in problems {
-      any field in fields { is_real(problem, field, zones) }
-    }) and every field in fields { reports_all(problems, field, zones) }
+  claim if fails Refused { problems } { is_exact_report(problems, fields, zones) }
+
+  // No leak is ever accepted, and a scoped group is never accepted just because its zone is
+  // missing.
+  claim if succeeds {
+    every field in fields {
+      if field.group.is_admin_scoped() {
+        (any zone in zones { zone.owns(field.group) }) and every zone in zones {
+          if zone.owns(field.group) {
+            every boundary in zone.boundaries { boundary.stops(field.group) }
+          }
+        }
+      }
+    }
+  }
+
+  // Nobody who stays outside 239.0.0.0/8 is refused, whatever the zones say.
+  claim if every field in fields {
+    field.group.bits < 0xef00_0000 or field.group.bits >= 0xf000_0000
+  } {
+    succeeds
   }
 
   problems = fields.flat_map(field => problems_of(field, zones))
@@ -111,4 +128,11 @@ pub spec fn reports_all(problems: [Problem], field: Field, zones: [Zone]) -> Boo
         }
       }
     }
+}
+
+// Whether the list has everything that's wrong with these fields, and nothing else.
+pub spec fn is_exact_report(problems: [Problem], fields: [Field], zones: [Zone]) -> Bool {
+  (every problem in problems {
+    any field in fields { is_real(problem, field, zones) }
+  }) and every field in fields { reports_all(problems, field, zones) }
 }
