@@ -11,3 +11,11 @@
 3. An address is scoped exactly when its top eight bits are 239, and no other address is ever refused on scope grounds.
 4. A zone owns an address exactly when the zone's prefix matches its leading bits.
 5. A refusal names the field, the group and the boundary of every leak, and blames nothing that's sound.
+
+## Other rules
+- A `Group` may be any IPv4 address. One that isn't multicast is outside the scoped block, so it's accepted.
+- A boundary's filters only deny. They have no order, and there are no exceptions to them.
+- Text with a leading zero in a number isn't read, and nor is a prefix with bits set past its length. A lone address is read as a /32.
+- A `Prefix` in a configuration isn't a group address field, so a configuration can carry its own zones.
+- Problems come in the order of the fields, then the zones, then the boundaries. Names needn't be unique.
+- A path has `.name` for a field or a variant's case, `.0` for a part with no name, `[2]` for a position from 0, `[east]` for a map's value and `.keys[239.1.2.3]` for its key. Optionals, wrappers and a case's only unnamed value add nothing.

@@ -1,3 +1,73 @@
 # groupscope
 
-A Stet package that refuses a configuration whose administratively scoped multicast groups would leak out of their zones.
+A Stet package that refuses a configuration whose administratively scoped multicast groups (239.0.0.0/8) would leak out of their zones. It walks any configuration record, finds the fields of type `Group`, and names the field, the group and the boundary of each leak.
+
+Add it to your program, where DIR is this folder. It needs no permissions.
+
+    stet add DIR net/groupscope
+
+```stet
+import net/groupscope { Boundary, Group, Prefix, Zone }
+
+data Feed { name: Text, group: Group }
+data Station { discovery: Group, feeds: List<Feed> }
+
+fn main() {
+  campus = Zone {
+    name: "campus",
+    prefix: Prefix(Group(239, 1, 0, 0), 16),
+    boundaries: [
+      Boundary { name: "wan0", filters: [Prefix(Group(239, 0, 0, 0), 8)] },
+      Boundary { name: "lab1", filters: [Prefix(Group(239, 1, 0, 0), 17)] },
+    ],
+  }
+
+  station = Station {
+    discovery: Group(224, 0, 0, 251),
+    feeds: [Feed { name: "sport", group: Group(239, 1, 200, 2) }],
+  }
+
+  groupscope.check_config(station, [campus])
+}
+```
+
+That fails with:
+
+    field "feeds[0].group": group 239.1.200.2 leaks out of zone campus through boundary lab1
+
+A configuration is accepted if each of its scoped groups is owned by some zone, and is filtered at every boundary of every zone that owns it. A boundary filters the groups that match any of its `filters`.
+
+| Call | What it does |
+|-|-|
+| `check_config(config, zones)` | Fails with `Refused`, whose `problems` has a `:leak` for each open boundary, and a `:no_zone` for each scoped group that no zone owns. |
+| `find_groups(config)` | Lists every group with its path, and checks nothing. |
+| `check_fields(fields, zones)` | Checks such a list. |
+| `Group.parse(text)`, `Prefix.parse(text)` | Read `239.1.2.3` and `239.192.0.0/14`, or return none. JSON uses the same text. Only IPv4 is read. |
+| `Prefix(first, length)` | Makes a prefix in code. It panics if `first` has bits set past the length, so use `parse` for input. |
+
+The demo reads a configuration and its zones from JSON files. These two have a leak and a group with no zone:
+
+    stet build demo/main.stet -o tmp/demo
+    tmp/demo demo/station.json demo/network.json
+
+## What a configuration can hold
+**Only a `Group` is checked.** An address that's kept as a `Text` or an `addr.Addr` isn't.
+
+The search goes through `data` records, variants, tuples, optionals, lists, arrays, sets, deques, a map's keys and values, boxes, and refined or distinct types. Numbers, text, times, paths, URLs and hosts can sit beside the groups. A type that it can't see into is a compile error, so that no group is passed over silently. Import `Config`, and add a line beside your type:
+
+| For | Write |
+|-|-|
+| A type of yours with private fields | `pub Sender is Config { may read }` |
+| A field that holds no group, such as a `settings.Secret` | `Sender is Config { skip key }` |
+| Another package's container of groups | A distinct type with its own `collect_groups`, as at the end of tests/standard_types.tests |
+
+## What's proved
+- An address is scoped exactly when its top eight bits are 239.
+- A zone owns an address, and a filter stops it, exactly when the prefix matches its leading bits.
+- The groups that were found are accepted exactly when each scoped one has a zone, and is filtered at every boundary of every zone that owns it. So an address outside the block is never the reason for a refusal.
+- A refusal lists every leak and every scoped group without a zone, among the groups that were found. Each has the right field, group, zone and boundary, and nothing else is listed.
+- `Group.parse` and `Prefix.parse` never panic.
+
+Finding the groups and working out their paths is only tested, with examples and against a hand-written walk of generated trees. Reading and printing addresses, the wording of a refusal and the order of its problems are only tested too.
+
+Each scoped group is compared with every zone. test/large.stet checks 65,536 groups against 256 zones twice, in about a quarter of a second.

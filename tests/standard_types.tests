@@ -81,3 +81,18 @@ Sender is Config { skip key }
 test "a configuration with a secret skips it" {
   expect find_groups(Sender { key: none, group: first }) == [Field { path: "group", group: first }]
 }
+
+type Routes = distinct addr.Table<Group>
+
+Routes is Config {
+  fn collect_groups(self, path: Str, edit found: List<Field>) {
+    @value.all.collect_groups(path, edit found)
+  }
+}
+
+test "a user can say how to search another package's container" {
+  var table = addr.Table<Group>.new()
+  _ = table.put(addr.parse_net("10.0.0.0/8") else panic("that's a network"), first)
+  expect find_groups(Holder { items: Routes(table) })
+    == [Field { path: "items[10.0.0.0/8]", group: first }]
+}
