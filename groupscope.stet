@@ -20,6 +20,7 @@ pub fn check_config(config: any Config, zones: [Zone]) fails Refused {
 
   claim succeeds == every field in fields { is_allowed(field.group, zones) }
   claim if fails Refused { problems } { is_exact_report(problems, fields, zones) }
+  claim if fails Refused { problems } { problems == report_in_order(fields, zones) }
 
   check_fields(find_groups(config), zones)
 }

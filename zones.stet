@@ -38,6 +38,7 @@ pub fn Boundary.stops(self, group: Group) -> Bool {
 pub fn check_fields(fields: [Field], zones: [Zone]) fails Refused {
   claim succeeds == every field in fields { is_allowed(field.group, zones) }
   claim if fails Refused { problems } { is_exact_report(problems, fields, zones) }
+  claim if fails Refused { problems } { problems == report_in_order(fields, zones) }
 
   // No leak is ever accepted, and a scoped group is never accepted just because its zone is
   // missing.
@@ -70,6 +71,7 @@ fn problems_of(field: Field, zones: [Zone]) -> List<Problem> {
   claim result.is_empty() == is_allowed(field.group, zones)
   claim every problem in result { is_real(problem, field, zones) }
   claim reports_all(result, field, zones)
+  claim result == field_report(field, zones)
 
   if not field.group.is_admin_scoped() { return [] }
   if not zones.any(zone => zone.owns(field.group)) { return [:no_zone(field)] }
@@ -77,6 +79,10 @@ fn problems_of(field: Field, zones: [Zone]) -> List<Problem> {
 }
 
 fn Zone.leaks_of(self, field: Field) -> List<Problem> {
+  claim if starts_with_239(field.group) and has_prefix(field.group, @prefix) {
+    result == zone_report(field, self)
+  }
+
   @boundaries.filter_map(boundary => {
     if boundary.stops(field.group) { return none }
     Problem.leak(Leak { field, zone: @name, boundary: boundary.name })
@@ -135,4 +141,35 @@ pub spec fn is_exact_report(problems: [Problem], fields: [Field], zones: [Zone])
   (every problem in problems {
     any field in fields { is_real(problem, field, zones) }
   }) and every field in fields { reports_all(problems, field, zones) }
+}
+
+// The problems in the order of the fields, then the zones, then the boundaries. Each leak is there
+// once, even if its names are the same as another's.
+pub spec fn report_in_order(fields: [Field], zones: [Zone]) -> [Problem] {
+  fields.flat_map(field => field_report(field, zones))
+}
+
+spec fn field_report(field: Field, zones: [Zone]) -> [Problem] {
+  if starts_with_239(field.group) and not has_zone(field.group, zones) { return [:no_zone(field)] }
+  zones.flat_map(zone => zone_report(field, zone))
+}
+
+spec fn zone_report(field: Field, zone: Zone) -> [Problem] {
+  opaque
+
+  claim every boundary in zone.boundaries {
+    if leaks(field.group, zone, boundary) {
+      result.has(:leak(Leak { field, zone: zone.name, boundary: boundary.name }))
+    }
+  }
+
+  claim if not (starts_with_239(field.group) and has_prefix(field.group, zone.prefix)) {
+    result.size == 0
+  }
+
+  zone.boundaries.flat_map(boundary => if leaks(field.group, zone, boundary) {
+    [Problem.leak(Leak { field, zone: zone.name, boundary: boundary.name })]
+  } else {
+    []
+  })
 }

@@ -35,6 +35,34 @@ test "each boundary that lets a group through is named, in order" {
   ]
 }
 
+test "problems come in the order of the fields, then the zones, then the boundaries" {
+  stray = Field { path: "stray", group: Group(239, 9, 0, 1) }
+
+  // Neither the names nor the prefixes are sorted, so only the given order passes.
+  zones = [
+    zone("north", "239.1.0.0/16", [boundary("wan", []), boundary("dsl", [])]),
+    zone("west", "239.1.2.0/24", [boundary("lab", [])]),
+    zone("east", "239.0.0.0/15", [boundary("guest", [])]),
+  ]
+
+  expect refusals([video, stray, audio], zones) == [
+    leak(video, "north", "wan"),
+    leak(video, "north", "dsl"),
+    leak(video, "west", "lab"),
+    leak(video, "east", "guest"),
+    :no_zone(stray),
+    leak(audio, "north", "wan"),
+    leak(audio, "north", "dsl"),
+    leak(audio, "east", "guest"),
+  ]
+}
+
+test "fields, zones and boundaries that share a name are each counted" {
+  sealed = boundary("wan", ["239.0.0.0/8"])
+  campus = zone("campus", "239.1.0.0/16", [sealed, boundary("wan", []), boundary("wan", [])])
+  expect refusals([video, video], [campus, campus]) == List.filled(8, leak(video, "campus", "wan"))
+}
+
 test "another zone's open boundary doesn't count" {
   campus = zone("campus", "239.1.0.0/16", [boundary("wan", ["239.1.0.0/16"])])
   check_fields([video], [zone("branch", "239.2.0.0/16", [boundary("dsl", [])]), campus])
