@@ -24,6 +24,32 @@ test "each kind of sequence is searched, by position" {
   expect find_groups(Holder { items: queue }) == expected
 }
 
+// They're in falling order, so that a walk which sorts them fails.
+fn many_groups() -> List<Group> {
+  List.filled_by(1000, n => Group { bits: u32(0xefff_ffff - n) })
+}
+
+test "a long sequence is searched to its end" {
+  groups = many_groups()
+  expected = List.filled_by(1000, n => Field { path: "items[{n}]", group: groups[n] })
+
+  // Filling it from the front makes its items wrap around in memory.
+  var queue = Deque.of(copy groups[500..])
+  for group in reverse groups[..500] { queue.push_front(group) }
+  expect find_groups(Holder { items: groups }) == expected
+  expect find_groups(Holder { items: Set.of(groups) }) == expected
+  expect find_groups(Holder { items: queue }) == expected
+}
+
+test "a large map is searched to its end, each key before its value" {
+  groups = many_groups()
+  expect find_groups(Holder { items: Map.of(groups, key => (key, first)) })
+    == groups.flat_map(key => [
+      Field { path: "items.keys[{key}]", group: key },
+      Field { path: "items[{key}]", group: first },
+    ])
+}
+
 test "a map's values are searched, by key" {
   items = Map<Text, List<Group>>.of_pairs([("east", []), ("west", [first, second])])
   expect find_groups(Holder { items }) == [

@@ -46,12 +46,19 @@ test "a configuration is refused for a leak deep inside it" {
   expect check_config(station(), [campus(Prefix(Group(239, 1, 0, 0), 17))]) fails refused
 }
 
-type Output = off | single(Group) | pair(Group, Group) | weighted(weight: Int, to: Group)
+type Output =
+  | off
+  | single(Group)
+  | named(to: Group)
+  | pair(Group, Group)
+  | weighted(weight: Int, to: Group)
+
 data Encoder { output: Output }
 
 test "a variant's path has its case" {
   expect paths(Encoder { output: :off }).is_empty()
   expect paths(Encoder { output: :single(group) }) == ["output.single"]
+  expect paths(Encoder { output: :named(group) }) == ["output.named.to"]
   expect paths(Encoder { output: :pair(group, group) }) == ["output.pair.0", "output.pair.1"]
   expect paths(Encoder { output: :weighted(1, group) }) == ["output.weighted.to"]
 }
@@ -96,7 +103,16 @@ test "a configuration's own zones aren't taken for groups" {
   expect paths(Site { zones: [campus(Prefix(group, 32))], group }) == ["group"]
 }
 
-data Section { group: Group?, output: Output, sections: List<Section> }
+data Section {
+  group: Group?,
+  output: Output,
+  sections: List<Section>,
+  spares: [Group; 3],
+  joined: Set<Group>,
+  queue: Deque<Section>,
+  relays: Map<Group, Section>,
+  fallback: (Int, Box<Section>)?,
+}
 
 fn listed_by_hand(section: Section, path: Str) -> List<Field> {
   var fields = List<Field>()
@@ -104,6 +120,7 @@ fn listed_by_hand(section: Section, path: Str) -> List<Field> {
   match section.output {
     :off => {}
     :single(to) => fields.push(Field { path: "{path}output.single", group: to })
+    :named(to) => fields.push(Field { path: "{path}output.named.to", group: to })
     :weighted(_, to) => fields.push(Field { path: "{path}output.weighted.to", group: to })
     :pair(first, second) => {
       fields.push(Field { path: "{path}output.pair.0", group: first })
@@ -115,9 +132,49 @@ fn listed_by_hand(section: Section, path: Str) -> List<Field> {
     fields.append(listed_by_hand(inner, "{path}sections[{index}]."))
   }
 
+  for index, spare in section.spares {
+    fields.push(Field { path: "{path}spares[{index}]", group: spare })
+  }
+
+  for index, member in section.joined.keys() {
+    fields.push(Field { path: "{path}joined[{index}]", group: member })
+  }
+
+  for index in 0..section.queue.size {
+    fields.append(listed_by_hand(section.queue[index], "{path}queue[{index}]."))
+  }
+
+  for entry in section.relays.entry_list() {
+    fields.push(Field { path: "{path}relays.keys[{entry.key}]", group: entry.key })
+    fields.append(listed_by_hand(entry.value, "{path}relays[{entry.key}]."))
+  }
+
+  if section.fallback is some((_, inner)) {
+    fields.append(listed_by_hand(inner.value, "{path}fallback.1."))
+  }
+
   fields
 }
 
 test "the walk of any tree of sections matches one that's written by hand" (root: Section) {
   expect find_groups(root) == listed_by_hand(root, "")
+}
+
+// Each case nests a link in another kind of holder.
+type Link = end(Group) | list(List<Link>) | queue(Deque<Link>) | map(Map<Text, Link>) | hop(Hop)
+
+data Hop { next: Frozen<Link>? }
+
+test "a leak is found and named a thousand levels down" {
+  var link = Link.end(group), path = "end"
+  for _ in 0..250 {
+    link = :list([
+      :queue(Deque.of([:map(Map.of_pairs([("east", :hop(Hop { next: Frozen.of(link) }))]))])),
+    ])
+    path = "list[0].queue[0].map[east].hop.next.{path}"
+  }
+
+  leak = Leak { field: Field { path, group }, zone: "campus", boundary: "wan" }
+  refused = Refused { problems: [:leak(leak)] }
+  expect check_config(link, [campus(Prefix(Group(239, 2, 0, 0), 16))]) fails refused
 }
