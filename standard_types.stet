@@ -7,57 +7,92 @@ pub Optional<T: Config> is Config {
   fn collect_groups(self, path: Str, edit found: List<Field>) {
     if self is some(value) { value.collect_groups(path, edit found) }
   }
+
+  spec fn groups_at(self, path: [u8]) -> [Finding] {
+    if self is some(value) { value.groups_at(path) } else { [] }
+  }
 }
 
 pub Read<T: Config> is Config {
   fn collect_groups(self, path: Str, edit found: List<Field>) {
     T.collect_groups(self, path, edit found)
   }
+
+  spec fn groups_at(self, path: [u8]) -> [Finding] { T.groups_at(self, path) }
 }
 
 pub Slice<T: Config> is Config {
   fn collect_groups(self, path: Str, edit found: List<Field>) {
-    for index, item in self { item.collect_groups("{path}[{index}]", edit found) }
+    for index, item in self {
+      invariant adds_exactly(old found, found, in_items(self, index, path))
+
+      item.collect_groups("{path}[{index}]", edit found)
+    }
   }
+
+  spec fn groups_at(self, path: [u8]) -> [Finding] { in_items(self, @size, path) }
 }
 
 pub List<T: Config> is Config {
   fn collect_groups(self, path: Str, edit found: List<Field>) {
     self[..].collect_groups(path, edit found)
   }
+
+  spec fn groups_at(self, path: [u8]) -> [Finding] { in_items(self, @size, path) }
 }
 
 pub Array<T: Config, n> is Config {
   fn collect_groups(self, path: Str, edit found: List<Field>) {
     self[..].collect_groups(path, edit found)
   }
+
+  spec fn groups_at(self, path: [u8]) -> [Finding] { in_items(self[..], n, path) }
 }
 
 pub Deque<T: Config> is Config {
   fn collect_groups(self, path: Str, edit found: List<Field>) {
-    for index, item in self { item.collect_groups("{path}[{index}]", edit found) }
+    for index, item in self {
+      invariant adds_exactly(old found, found, in_deque(self, index, path))
+
+      item.collect_groups("{path}[{index}]", edit found)
+    }
   }
+
+  spec fn groups_at(self, path: [u8]) -> [Finding] { in_deque(self, @size, path) }
 }
 
 pub Set<T: Config + Key> is Config {
   fn collect_groups(self, path: Str, edit found: List<Field>) {
     var index = 0
     for item in self {
+      invariant index == @size - _rest.size()
+      invariant adds_exactly(old found, found, in_set(self, index, path))
+
       item.collect_groups("{path}[{index}]", edit found)
       index += 1
     }
   }
+
+  spec fn groups_at(self, path: [u8]) -> [Finding] { in_set(self, @size, path) }
 }
 
 // A key can be a group too, as in a table of rate limits.
 pub Map<K: Config + Key + Shown, V: Config> is Config {
   fn collect_groups(self, path: Str, edit found: List<Field>) {
     for key, value in self {
-      key.collect_groups("{named_path(path, "keys")}[{key}]", edit found)
-      value.collect_groups("{path}[{key}]", edit found)
+      invariant adds_exactly(old found, found, in_map(self, @size - _rest.size(), path))
+
+      name = key_text(key)
+      key.collect_groups("{named_path(path, "keys")}[{name}]", edit found)
+      value.collect_groups("{path}[{name}]", edit found)
     }
   }
+
+  spec fn groups_at(self, path: [u8]) -> [Finding] { in_map(self, @size, path) }
 }
+
+// A claim can only say how a key of any type is printed by calling the same function as the code.
+fn key_text(key: any Shown) -> Text { "{key}" }
 
 pub Bool is Leaf
 pub Char is Leaf
@@ -84,8 +119,10 @@ pub system.Setting is Leaf
 
 every Decimal is Config {
   fn collect_groups(self, _: Str, edit _: List<Field>) {}
+  spec fn groups_at(self, _: [u8]) -> [Finding] { [] }
 }
 
 every Index is Config {
   fn collect_groups(self, _: Str, edit _: List<Field>) {}
+  spec fn groups_at(self, _: [u8]) -> [Finding] { [] }
 }

@@ -10,11 +10,19 @@ pub trait Config reads {
   else "If it's yours and has private fields, write `T is Config \{ may read }` in its module. If it holds no group, the record that has it can leave it out, by `is Config \{ skip field }`."
 
   // Adds each Group in this value to `found`. `path` is where the value is in the configuration.
-  collect_groups(self, path: Str, edit found: List<Field>) uses nothing
+  collect_groups(self, path: Str, edit found: List<Field>) uses nothing {
+    claim adds_exactly(old found, found, @groups_at(path))
+  }
+
+  // What the value holds, and at which paths. Only proofs use it. A user who writes their own
+  // `collect_groups` can leave it out, and then has nothing to prove.
+  spec groups_at(self, _path: [u8]) -> [Finding] { [:unknown] }
 }
 
 // Lists a configuration's groups, scoped or not, in the order that its fields are declared.
 pub fn find_groups(config: any Config) -> List<Field> {
+  claim adds_exactly([], result, config.groups_at(""))
+
   var found = List<Field>()
   config.collect_groups("", edit found)
   found
@@ -24,6 +32,8 @@ pub Group is Config {
   fn collect_groups(self, path: Str, edit found: List<Field>) {
     found.push(Field { path, group: self })
   }
+
+  spec fn groups_at(self, path: [u8]) -> [Finding] { [:group(path, self)] }
 }
 
 // Marks a type that holds no group address, so that the search stops there.
@@ -31,6 +41,7 @@ trait Leaf {}
 
 every Leaf is Config {
   fn collect_groups(self, _: Str, edit _: List<Field>) {}
+  spec fn groups_at(self, _: [u8]) -> [Finding] { [] }
 }
 
 // Nothing is sent to the Group inside a Prefix, so a configuration can carry its own zones.
@@ -38,9 +49,27 @@ pub Prefix is Leaf
 
 every record of Config is Config {
   fn collect_groups(self, path: Str, edit found: List<Field>) {
+    spec var done = List<Finding>()
     for part in Self {
+      // A user's own proof repeats this one, and a record of 40 fields is too wide without these
+      // steps.
+      invariant adds_exactly(old found, found, done)
+
+      spec before = found
+      spec next = self[part].groups_at(dotted(path, label(part.name, part.index)))
       self[part].collect_groups(part_path(path, part.name, part.index), edit found)
+      proof adds_in_turn(old found, before, found, done, next)
+      spec done += next
     }
+  }
+
+  spec fn groups_at(self, path: [u8]) -> [Finding] {
+    var all = List<Finding>()
+    for part in Self {
+      all += self[part].groups_at(dotted(path, label(part.name, part.index)))
+    }
+
+    all
   }
 }
 
@@ -49,15 +78,38 @@ every variant of Config is Config {
     match self {
       for case(values) => {
         case_path = named_path(path, case.name)
+        spec var done = List<Finding>()
         for part in case {
+          // As in a record, these steps are for a case that has many values.
+          invariant adds_exactly(old found, found, done)
+
+          spec before = found
+          spec next =
+            values[part].groups_at(in_case(path, case.name, case.size, part.name, part.index))
           if case.size == 1 and part.name.is_empty() {
             values[part].collect_groups(case_path, edit found)
           } else {
             values[part].collect_groups(part_path(case_path, part.name, part.index), edit found)
           }
+
+          proof adds_in_turn(old found, before, found, done, next)
+          spec done += next
         }
       }
     }
+  }
+
+  spec fn groups_at(self, path: [u8]) -> [Finding] {
+    var all = List<Finding>()
+    match self {
+      for case(values) => {
+        for part in case {
+          all += values[part].groups_at(in_case(path, case.name, case.size, part.name, part.index))
+        }
+      }
+    }
+
+    all
   }
 }
 
@@ -66,13 +118,23 @@ every wrapper of Config is Config {
   fn collect_groups(self, path: Str, edit found: List<Field>) {
     for part in Self { self[part].collect_groups(path, edit found) }
   }
+
+  spec fn groups_at(self, path: [u8]) -> [Finding] {
+    var all = List<Finding>()
+    for part in Self { all += self[part].groups_at(path) }
+    all
+  }
 }
 
 fn named_path(path: Str, name: Str) -> Text {
+  claim result == dotted(path, name)
+
   if path.is_empty() { name } else { "{path}.{name}" }
 }
 
 // A part that has no name, such as a tuple's, goes by its position.
 fn part_path(path: Str, name: Str, index: Int) -> Text {
+  claim result == dotted(path, label(name, index))
+
   if name.is_empty() { named_path(path, "{index}") } else { named_path(path, name) }
 }

@@ -1,0 +1,96 @@
+// What the walk's claims say that it finds. Apart from `key_text`, this calls none of its code.
+
+part of groupscope
+
+// A group and its path, or a value whose own `collect_groups` doesn't say what it holds.
+pub spec type Finding = group(List<u8>, Group) | unknown
+
+pub spec fn as_findings(fields: [Field]) -> [Finding] {
+  fields.map(field => Finding.group(field.path, field.group))
+}
+
+// Whether the list keeps what it had, and gains just these groups, in this order. Nothing is
+// claimed once a user's own `collect_groups` has had the list, since that could even empty it.
+pub spec fn adds_exactly(before: [Field], after: [Field], added: [Finding]) -> Bool {
+  opaque
+
+  added.has(:unknown) or as_findings(after) == as_findings(before) + added
+}
+
+proof fn adds_in_turn(
+  start: [Field],
+  middle: [Field],
+  end: [Field],
+  first: [Finding],
+  second: [Finding],
+) {
+  require adds_exactly(start, middle, first), adds_exactly(middle, end, second)
+
+  claim adds_exactly(start, end, first + second)
+}
+
+// Each of these lists what's in a container's first `count` items. They take the container itself,
+// so that the prover can see that the recursion ends for a type that holds itself.
+
+spec fn in_items<T: Config>(items: [T], count: Int, path: [u8]) -> [Finding] {
+  require count <= items.size
+
+  if count <= 0 { return [] }
+  in_items(items, count - 1, path) + items[count - 1].groups_at(indexed(path, count - 1))
+}
+
+spec fn in_deque<T: Config>(deque: Deque<T>, count: Int, path: [u8]) -> [Finding] {
+  require count <= deque.size
+
+  if count <= 0 { return [] }
+  in_deque(deque, count - 1, path) + deque[count - 1].groups_at(indexed(path, count - 1))
+}
+
+spec fn in_set<T: Config + Key>(set: Set<T>, count: Int, path: [u8]) -> [Finding] {
+  require count <= set.size
+
+  if count <= 0 { return [] }
+  in_set(set, count - 1, path) + set.key_at(count - 1).groups_at(indexed(path, count - 1))
+}
+
+spec fn in_map<K: Config + Key + Shown, V: Config>(
+  map: Map<K, V>,
+  count: Int,
+  path: [u8],
+) -> [Finding] {
+  require count <= map.size
+
+  if count <= 0 { return [] }
+  entry = map.entry_list()[count - 1]
+  in_map(map, count - 1, path)
+    + entry.key.groups_at(bracketed(dotted(path, "keys"), key_text(entry.key)))
+    + entry.value.groups_at(bracketed(path, key_text(entry.key)))
+}
+
+// These follow the rule for paths in NOTES.md.
+
+spec fn dotted(path: [u8], name: [u8]) -> [u8] {
+  opaque
+
+  if path.size == 0 { name } else { path + "." + name }
+}
+
+spec fn label(name: [u8], position: Int) -> [u8] {
+  opaque
+
+  if name.size == 0 { signed_decimal(position) } else { name }
+}
+
+// A case's only unnamed value adds nothing.
+spec fn in_case(path: [u8], case_name: [u8], value_count: Int, name: [u8], position: Int) -> [u8] {
+  case_path = dotted(path, case_name)
+  if value_count == 1 and name.size == 0 {
+    case_path
+  } else {
+    dotted(case_path, label(name, position))
+  }
+}
+
+spec fn bracketed(path: [u8], inside: [u8]) -> [u8] { path + "[" + inside + "]" }
+
+spec fn indexed(path: [u8], position: Int) -> [u8] { bracketed(path, signed_decimal(position)) }
