@@ -32,28 +32,28 @@ proof fn adds_in_turn(
 // Each of these lists what's in a container's first `count` items. They take the container itself,
 // so that the prover can see that the recursion ends for a type that holds itself.
 
-spec fn in_items<T: Config>(items: [T], count: Int, path: [u8]) -> [Finding] {
+internal spec fn in_items<T: Config>(items: [T], count: Int, path: [u8]) -> [Finding] {
   require count <= items.size
 
   if count <= 0 { return [] }
   in_items(items, count - 1, path) + items[count - 1].groups_at(indexed(path, count - 1))
 }
 
-spec fn in_deque<T: Config>(deque: Deque<T>, count: Int, path: [u8]) -> [Finding] {
+internal spec fn in_deque<T: Config>(deque: Deque<T>, count: Int, path: [u8]) -> [Finding] {
   require count <= deque.size
 
   if count <= 0 { return [] }
   in_deque(deque, count - 1, path) + deque[count - 1].groups_at(indexed(path, count - 1))
 }
 
-spec fn in_set<T: Config + Key>(set: Set<T>, count: Int, path: [u8]) -> [Finding] {
+internal spec fn in_set<T: Config + Key>(set: Set<T>, count: Int, path: [u8]) -> [Finding] {
   require count <= set.size
 
   if count <= 0 { return [] }
   in_set(set, count - 1, path) + set.key_at(count - 1).groups_at(indexed(path, count - 1))
 }
 
-spec fn in_map<K: Config + Key + Shown, V: Config>(
+internal spec fn in_map<K: Config + Key + Shown, V: Config>(
   map: Map<K, V>,
   count: Int,
   path: [u8],
@@ -69,7 +69,7 @@ spec fn in_map<K: Config + Key + Shown, V: Config>(
 
 // These follow the rule for paths in NOTES.md.
 
-spec fn dotted(path: [u8], name: [u8]) -> [u8] {
+internal spec fn dotted(path: [u8], name: [u8]) -> [u8] {
   opaque
 
   if path.size == 0 { name } else { path + "." + name }
@@ -91,6 +91,8 @@ spec fn in_case(path: [u8], case_name: [u8], value_count: Int, name: [u8], posit
   }
 }
 
-spec fn bracketed(path: [u8], inside: [u8]) -> [u8] { path + "[" + inside + "]" }
+internal spec fn bracketed(path: [u8], inside: [u8]) -> [u8] { path + "[" + inside + "]" }
 
-spec fn indexed(path: [u8], position: Int) -> [u8] { bracketed(path, signed_decimal(position)) }
+internal spec fn indexed(path: [u8], position: Int) -> [u8] {
+  bracketed(path, signed_decimal(position))
+}

@@ -1,7 +1,12 @@
 // This file is only here for its proofs. Stet proves the walk of a record, a variant or a wrapper
 // for each type that it's used on, so these types have one of every kind.
 
-import ./groupscope { Config, Field, Group, Prefix, adds_exactly, find_groups }
+part proofs/sections
+
+import ./groupscope {
+  Config, Finding, Group, Prefix, Refused, Zone, bracketed, check_config, dotted, in_deque,
+  in_items, in_map, in_set, indexed, is_allowed, key_text,
+}
 
 pub type Output =
   | off
@@ -16,7 +21,7 @@ pub type Price = Decimal(2)
 pub type PortId = index of Switch.ports
 pub data Switch { ports: List<Text> }
 
-pub data Section {
+pub data Fixed {
   group: Group,
   backup: Group?,
   output: Output,
@@ -24,18 +29,70 @@ pub data Section {
   scoped: Scoped,
   frozen: Frozen<Group>,
   pair: (Int, Group),
-  spares: [Group; 3],
-  joined: Set<Group>,
-  rates: Map<Group, Int>,
   others: (Text, Prefix, Price, PortId),
+}
+
+pub data Listed { spares: [Group; 3], joined: Set<Group>, rates: Map<Group, Int> }
+
+pub data Section {
+  fixed: Fixed,
+  listed: Listed,
   sections: List<Section>,
   queue: Deque<Section>,
   regions: Map<Text, Section>,
   fallback: Box<Section>?,
 }
 
-pub fn groups_of(root: Section) -> List<Field> {
-  claim adds_exactly([], result, Config.groups_at(root, ""))
+// No leak is accepted, wherever it is and however deep, and nothing sound is refused.
+pub fn check_section(root: Section, zones: [Zone]) fails Refused {
+  claim succeeds == is_sealed(root, zones)
 
-  find_groups(root)
+  proof walk_sees_all(root, "", zones)
+  check_config(root, zones)
+}
+
+pub data Borrowed { group: read Group, spares: [Group] }
+
+pub fn check_borrowed(config: Borrowed, zones: [Zone]) fails Refused {
+  claim succeeds
+    == (is_allowed(config.group, zones)
+      and every group in config.spares { is_allowed(group, zones) })
+
+  proof sees_groups(config.spares, config.spares.size, dotted("", "spares"), zones)
+  check_config(config, zones)
+}
+
+// Whether each group is allowed. These are written out by hand, and know nothing of the walk.
+
+spec fn is_sealed(section: Section, zones: [Zone]) -> Bool {
+  is_fixed_sealed(section.fixed, zones)
+    and is_listed_sealed(section.listed, zones)
+    and (every inner in section.sections { is_sealed(inner, zones) })
+    and (every inner in section.queue { is_sealed(inner, zones) })
+    and (every _, inner in section.regions { is_sealed(inner, zones) })
+    and (if section.fallback is some(inner) { is_sealed(inner.value, zones) })
+}
+
+spec fn is_fixed_sealed(fixed: Fixed, zones: [Zone]) -> Bool {
+  opaque
+
+  is_allowed(fixed.group, zones)
+    and (if fixed.backup is some(group) { is_allowed(group, zones) })
+    and is_allowed(fixed.control.value, zones)
+    and is_allowed(fixed.scoped, zones)
+    and is_allowed(fixed.frozen.value, zones)
+    and is_allowed(fixed.pair.1, zones)
+    and match fixed.output {
+      :off => true
+      :single(to) | :named(to) | :weighted(_, to) => is_allowed(to, zones)
+      :pair(first, second) => is_allowed(first, zones) and is_allowed(second, zones)
+    }
+}
+
+spec fn is_listed_sealed(listed: Listed, zones: [Zone]) -> Bool {
+  opaque
+
+  (every group in listed.spares { is_allowed(group, zones) })
+    and (every group in listed.joined { is_allowed(group, zones) })
+    and (every group, _ in listed.rates { is_allowed(group, zones) })
 }

@@ -92,7 +92,7 @@ pub Map<K: Config + Key + Shown, V: Config> is Config {
 }
 
 // A claim can only say how a key of any type is printed by calling the same function as the code.
-fn key_text(key: any Shown) -> Text { "{key}" }
+internal fn key_text(key: any Shown) -> Text { "{key}" }
 
 pub Bool is Leaf
 pub Char is Leaf

@@ -104,6 +104,8 @@ pub spec fn leaks(group: Group, zone: Zone, boundary: Boundary) -> Bool {
 }
 
 pub spec fn is_allowed(group: Group, zones: [Zone]) -> Bool {
+  opaque
+
   (not starts_with_239(group) or has_zone(group, zones)) and every zone in zones {
     every boundary in zone.boundaries { not leaks(group, zone, boundary) }
   }
