@@ -31,6 +31,8 @@ pub data Prefix { first: Group, length: PrefixLength }
 pub fn Prefix.new(first: Group, length: PrefixLength) -> Prefix {
   require (first.bits & ~mask(length)) == 0
 
+  claim result.first == first and result.length == length
+
   Prefix { first, length }
 }
 

@@ -6,6 +6,12 @@ part of groupscope
 // with a leading zero, which some systems read as octal.
 pub fn Group.parse(text: Str) -> Group? {
   claim never panics
+  claim if result is some(group) { text == ip_dotted(group.bits) }
+  claim every group: Group {
+    if text == ip_dotted(group.bits) { result == group }
+  } by {
+    ip_reads4(group.bits)
+  }
 
   :v4(bits) = try addr.parse(text) else return none
   Group { bits }
@@ -15,24 +21,58 @@ pub fn Group.parse(text: Str) -> Group? {
 // or has bits set past its length.
 pub fn Prefix.parse(text: Str) -> Prefix? {
   claim never panics
+  claim if result is some(prefix) { spells(text, prefix) }
+  claim every prefix: Prefix {
+    if spells(text, prefix) { result == prefix }
+  } by {
+    ip_reads4(prefix.first.bits)
+  }
 
   network = try addr.parse_net(text)
   :v4(bits) = network.first else return none
+  proof {
+    (address, rest) = text.cut('/')
+    ip_spelled(address)
+    prove address == ip_dotted(bits)
+    if rest is some(digits) {
+      one_decimal(digits)
+      prove digits == signed_decimal(network.prefix_length)
+    }
+  }
+
   Prefix(Group { bits }, network.prefix_length)
 }
 
 pub Group is Shown, FromText {
   misfit = "must be an IPv4 address, such as 239.1.2.3"
 
-  fn text(self) -> Text { "{addr.Addr.v4(@bits)}" }
-  fn read(text: Str) -> Group? { Group.parse(text) }
+  fn text(self) -> Text {
+    claim result == ip_dotted(@bits)
+
+    "{addr.Addr.v4(@bits)}"
+  }
+
+  fn read(text: Str) -> Group? {
+    claim result == Group.parse(text)
+
+    Group.parse(text)
+  }
 }
 
 pub Prefix is Shown, FromText {
   misfit = "must be an IPv4 prefix with no bits set past its length, such as 239.192.0.0/14"
 
-  fn text(self) -> Text { "{@first}/{@length}" }
-  fn read(text: Str) -> Prefix? { Prefix.parse(text) }
+  fn text(self) -> Text {
+    claim result == in_cidr(self)
+
+    "{@first}/{@length}"
+  }
+
+  fn read(text: Str) -> Prefix? {
+    claim result == Prefix.parse(text)
+
+    Prefix.parse(text)
+  }
 }
 
 // A LogLine escapes names and map keys, so that one can't pass for a line of its own.
@@ -48,4 +88,12 @@ pub Problem is Shown {
 // It's all one line, since a failure that reaches the end of main is logged as one.
 pub Refused is Shown {
   fn text(self) -> Text { @problems.map(problem => "{problem}").join("; ") }
+}
+
+pub spec fn spells(text: [u8], prefix: Prefix) -> Bool {
+  text == in_cidr(prefix) or (prefix.length == 32 and text == ip_dotted(prefix.first.bits))
+}
+
+spec fn in_cidr(prefix: Prefix) -> [u8] {
+  ip_dotted(prefix.first.bits) + "/" + signed_decimal(prefix.length)
 }
