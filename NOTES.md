@@ -19,3 +19,4 @@
 - A `Prefix` in a configuration isn't a group address field, so a configuration can carry its own zones.
 - Problems come in the order of the fields, then the zones, then the boundaries. Names needn't be unique.
 - A path has `.name` for a field or a variant's case, `.0` for a part with no name, `[2]` for a position from 0, `[east]` for a map's value and `.keys[239.1.2.3]` for its key. Optionals, wrappers and a case's only unnamed value add nothing.
+- In a problem's wording, a path or a name is cut after 1,000 bytes, and ends in `...`. The `Problem` itself has all of it.

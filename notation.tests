@@ -54,3 +54,25 @@ test "a name can't add a line to a refusal" {
   refused = Refused { problems: [:leak(Leak { field, zone: "c\nd", boundary: "e\nf" })] }
   expect "{refused}".lines().size == 1
 }
+
+test "nor can the path of a group that has no zone" {
+  field = Field { path: "feeds[a\nb]", group: Group(239, 1, 2, 3) }
+  expect "{Refused { problems: [:no_zone(field)] }}"
+    == `field "feeds[a\x0ab]": group 239.1.2.3 is scoped, but no zone owns it`
+}
+
+test "a long refusal is printed whole, with its repeats and in its order" {
+  paths = List.filled_by(1000, n => "feed{(999 - n) / 2}")
+  problems = paths.map(path => Problem.no_zone(Field { path, group: Group(239, 9, 0, 1) }))
+  expect "{Refused { problems }}"
+    == paths.map(path => "field {path}: group 239.9.0.1 is scoped, but no zone owns it").join("; ")
+}
+
+// The limit is the one that a LogLine puts on any text in it. The Problem itself has all of it.
+test "a path or a name is printed whole up to 1,000 bytes, and is then marked as cut" {
+  name = "a".repeat(1000)
+  (given, shown) = each((name, "\"{name}\""), ("{name}z", "\"{name}...\""))
+  field = Field { path: given, group: Group(239, 1, 2, 3) }
+  expect "{Problem.leak(Leak { field, zone: given, boundary: given })}"
+    == "field {shown}: group 239.1.2.3 leaks out of zone {shown} through boundary {shown}"
+}

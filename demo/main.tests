@@ -43,3 +43,18 @@ test "a bad group is reported with its field" {
     ..,
   }
 }
+
+// Without the strict read, `backup` would be none and the leak would be accepted.
+test "a misspelled field stops the demo" with scenarios {
+  misspelled = station.utf8_lossy().replace("239.9.0.1", "239.1.0.3").replace("backup", "bakup")
+  run_demo(misspelled, network.utf8_lossy(), outcome => {
+    expect outcome.exit_code == 1 and outcome.stdout.is_empty()
+    expect outcome.stderr.contains("bakup")
+  })
+}
+
+test "a filter with bits set past its length isn't read as a wider one" {
+  expect json.decode_strict<Network>(
+    network.utf8_lossy().replace("239.1.0.0/17", "239.1.0.0/8")
+  ) fails json.Error { path: "zones[0].boundaries[1].filters[0]", .. }
+}
