@@ -85,9 +85,24 @@ pub Problem is Shown {
   }
 }
 
-// It's all one line, since a failure that reaches the end of main is logged as one.
+// It's all one line, since a failure that reaches the end of main is logged as one. It's a LogLine,
+// since a log would cut a Text at 1,000 bytes, and the later problems would go unnamed.
 pub Refused is Shown {
-  fn text(self) -> Text { @problems.map(problem => "{problem}").join("; ") }
+  fn text(self) -> LogLine { joined(@problems) }
+}
+
+// A package can't append to a LogLine. Joining halves keeps the copying and the recursion small.
+fn joined(problems: [Problem]) -> LogLine {
+  decreases problems.size
+
+  match problems {
+    [] => ""
+    [problem] => "{problem}"
+    else => {
+      half = problems.size / 2
+      "{joined(problems[..half])}; {joined(problems[half..])}"
+    }
+  }
 }
 
 pub spec fn spells(text: [u8], prefix: Prefix) -> Bool {

@@ -68,6 +68,17 @@ test "a long refusal is printed whole, with its repeats and in its order" {
     == paths.map(path => "field {path}: group 239.9.0.1 is scoped, but no zone owns it").join("; ")
 }
 
+test "a log gets all of a long refusal, as it does when main fails" {
+  count = each(0, 1, 2, 3, 400)
+  problems = List.filled_by(count, n => Problem.no_zone(Field {
+    path: "feed{n}",
+    group: Group(239, 9, 0, 1),
+  }))
+
+  logged: LogLine = "error: {Refused { problems }}"
+  expect "{logged}" == "error: {problems.map(problem => "{problem}").join("; ")}"
+}
+
 // The limit is the one that a LogLine puts on any text in it. The Problem itself has all of it.
 test "a path or a name is printed whole up to 1,000 bytes, and is then marked as cut" {
   name = "a".repeat(1000)
