@@ -65,7 +65,6 @@ pub Set<T: Config + Key> is Config {
   fn collect_groups(self, path: Str, edit found: List<Field>) {
     var index = 0
     for item in self {
-      invariant index == @size - _rest.size()
       invariant adds_exactly(old found, found, in_set(self, index, path))
 
       item.collect_groups("{path}[{index}]", edit found)

@@ -51,13 +51,15 @@ every record of Config is Config {
   fn collect_groups(self, path: Str, edit found: List<Field>) {
     spec var done = List<Finding>()
     for part in Self {
-      // A user's own proof repeats this one, and a record of 40 fields is too wide without these
-      // steps.
+      // This lets the proof take one part at a time, however many there are.
       invariant adds_exactly(old found, found, done)
 
       spec before = found
       spec next = self[part].groups_at(dotted(path, label(part.name, part.index)))
       self[part].collect_groups(part_path(path, part.name, part.index), edit found)
+
+      // This package's types don't need this step. But a user's proof repeats this one, and is lost
+      // without it if their record is wide (test/importer.sh).
       proof adds_in_turn(old found, before, found, done, next)
       spec done += next
     }
@@ -80,7 +82,7 @@ every variant of Config is Config {
         case_path = named_path(path, case.name)
         spec var done = List<Finding>()
         for part in case {
-          // As in a record, these steps are for a case that has many values.
+          // This lets the proof take one part at a time, however many there are.
           invariant adds_exactly(old found, found, done)
 
           spec before = found
@@ -92,6 +94,7 @@ every variant of Config is Config {
             values[part].collect_groups(part_path(case_path, part.name, part.index), edit found)
           }
 
+          // As in a record, this step is for a user's case that has many values.
           proof adds_in_turn(old found, before, found, done, next)
           spec done += next
         }
