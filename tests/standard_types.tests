@@ -65,6 +65,17 @@ test "a map's keys are searched too" {
   ]
 }
 
+test "a key goes into a path just as it's printed" (name: Text) {
+  key = each(name, "{name.repeat(10)} East.1[{"a".repeat(2000)}]\n")
+  expect find_groups(Holder { items: Map.of_pairs([(key, first)]) })
+    == [Field { path: "items[{key}]", group: first }]
+}
+
+test "a group is found inside a key that has several parts" {
+  expect find_groups(Holder { items: Map.of_pairs([((first, 5004), true)]) })
+    == [Field { path: "items.keys[(239.0.0.1, 5004)].0", group: first }]
+}
+
 data Borrower { holder: read Holder<Group> }
 
 test "a borrowed section is searched" {
