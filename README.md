@@ -62,12 +62,29 @@ The search goes through `data` records, variants, tuples, optionals, lists, arra
 | Another package's container of groups | A distinct type with its own `collect_groups`, as at the end of tests/standard_types.tests |
 
 ## What's proved
+**The rule**
 - An address is scoped exactly when its top eight bits are 239.
 - A zone owns an address, and a filter stops it, exactly when the prefix matches its leading bits.
 - The groups that were found are accepted exactly when each scoped one has a zone, and is filtered at every boundary of every zone that owns it. So an address outside the block is never the reason for a refusal.
-- A refusal lists every leak and every scoped group without a zone, among the groups that were found. Each has the right field, group, zone and boundary, and nothing else is listed.
-- `Group.parse` and `Prefix.parse` never panic.
+- A refusal's `problems` has every leak and every scoped group without a zone, among the groups that were found. Each is there once, with the right field, group, zone and boundary, and nothing else is listed. They're in the order of the fields, then the zones, then the boundaries.
 
-Finding the groups and working out their paths is only tested, with examples and against a hand-written walk of generated trees. Reading and printing addresses, the wording of a refusal and the order of its problems are only tested too.
+**The search**
+- It finds every group in a configuration, in order and with its path, and nothing else, however large or deep the configuration is.
+- For a tree of sections that has every kind of holder (proved.stet), a configuration is accepted exactly when all of its groups keep the rule. That claim lists the groups by hand, without the search's own definitions.
+
+**Text**
+- `Group.parse` reads exactly the dotted decimal spelling of an address, and `Prefix.parse` exactly that of a prefix, or a lone address as a /32. Neither panics. Groups and prefixes are printed in the same spelling.
+
+### Where the proofs stop
+- The search of optionals, lists, sets, deques and maps is proved for items of any type, and that of arrays at a few sizes. Stet proves the search of a record, a variant or a wrapper for one type at a time, and here those are the types in proved.stet, the demo and test/large.stet. Your own `stet prove` may repeat it for yours, which takes some seconds if they have hundreds of fields.
+- Nothing is proved of the search if your configuration holds a value with a `collect_groups` that you wrote, unless you also give it a `groups_at` and prove that the two agree. A field that you `skip` is taken to hold no group, as are the plain types that standard_types.stet lists.
+- A map's key goes into a path as its own type prints it. That the search uses that text is only tested.
+- The proofs are about calls that return. A configuration that's deep enough to run out of stack causes a panic.
+
+### Only tested, or checked at run time
+- A type that the search can't see into doesn't compile (test/hidden_groups.sh).
+- A program that adds the package still passes `stet prove`, with wide types, types that hold themselves and a search of its own (test/importer.sh).
+- The wording of a refusal, that a log gets all of its problems, and the demo are only tested.
+- `Prefix(first, length)` checks at run time that no bit is set past the length.
 
 Each scoped group is compared with every zone. test/large.stet checks 65,536 groups against 256 zones twice, in about a quarter of a second.
