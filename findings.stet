@@ -9,12 +9,16 @@ pub spec fn as_findings(fields: [Field]) -> [Finding] {
   fields.map(field => Finding.group(field.path, field.group))
 }
 
-// Whether the list keeps what it had, and gains just these groups, in this order. Nothing is
-// claimed once a user's own `collect_groups` has had the list, since that could even empty it.
+// Whether the list keeps what it had, and gains just these groups, in this order. A user's own
+// `collect_groups` may add anything, so beside one of those, the list just has to have the others.
 pub spec fn adds_exactly(before: [Field], after: [Field], added: [Finding]) -> Bool {
   opaque
 
-  added.has(:unknown) or as_findings(after) == as_findings(before) + added
+  if added.has(:unknown) {
+    every finding in added { finding is :unknown or as_findings(after).has(finding) }
+  } else {
+    as_findings(after) == as_findings(before) + added
+  }
 }
 
 proof fn adds_in_turn(

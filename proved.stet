@@ -4,7 +4,7 @@
 part proofs/sections
 
 import ./groupscope {
-  Config, Finding, Group, Prefix, Refused, Zone, bracketed, check_config, dotted, in_deque,
+  Config, Field, Finding, Group, Prefix, Refused, Zone, bracketed, check_config, dotted, in_deque,
   in_items, in_map, in_set, indexed, is_allowed, key_text,
 }
 
@@ -59,6 +59,24 @@ pub fn check_borrowed(config: Borrowed, zones: [Zone]) fails Refused {
       and every group in config.spares { is_allowed(group, zones) })
 
   proof sees_groups(config.spares, config.spares.size, dotted("", "spares"), zones)
+  check_config(config, zones)
+}
+
+// The worst search that a user could write.
+pub type Careless {}
+
+pub Careless is Config {
+  fn collect_groups(self, _: Str, edit found: List<Field>) { found.clear() }
+}
+
+pub data Mixed { first: Group, careless: Careless, last: Group }
+
+// No leak is accepted because of another field's search.
+pub fn check_mixed(config: Mixed, zones: [Zone]) fails Refused {
+  claim if succeeds {
+    is_allowed(config.first, zones) and is_allowed(config.last, zones)
+  }
+
   check_config(config, zones)
 }
 

@@ -1,5 +1,5 @@
 // Types whose `collect_groups` a user wrote.
-import groupscope { Config, Field, Group, Refused, check_config }
+import groupscope { Config, Field, Group, Refused, check_config, find_groups }
 
 const stray = Group(239, 9, 0, 1)
 
@@ -18,4 +18,39 @@ test "a search that replaces its list doesn't hide the field before it" {
   station = Station { discovery: stray, packed: Packed { words: [Group(224, 0, 0, 251).bits] } }
   refused = Refused { problems: [:no_zone(Field { path: "discovery", group: stray })] }
   expect check_config(station, []) fails refused
+}
+
+// A route is a group that the package finds, or words that the careless search above does.
+type Route = plain(Group) | packed(Packed)
+type Pair = both(Route, Route)
+
+Route is Shown {
+  fn text(self) -> Text { "route" }
+}
+
+fn groups_in(config: any Config) -> List<Group> { find_groups(config).map(field => field.group) }
+
+fn listed_by_hand(routes: [Route]) -> List<Group> {
+  routes.flat_map(route => match route {
+    :plain(group) => [group].list()
+    :packed(packed) => packed.words.map(bits => Group { bits })
+  })
+}
+
+test "nor does it hide another part of a tuple, a case, an array or an entry" (a: Route, b: Route) {
+  expected = listed_by_hand([a, b])
+  expect groups_in((a, b)) == expected
+  expect groups_in(Pair.both(a, b)) == expected
+  expect groups_in([a, b]) == expected
+  expect groups_in(Map.of_pairs([(a, b)])) == expected
+}
+
+test "nor another item of a collection" (members: Set<Route>) {
+  routes = members.keys()
+  expected = listed_by_hand(routes)
+  expect groups_in(routes) == expected
+  expect groups_in(members) == expected
+  expect groups_in(Deque.of(routes)) == expected
+  expect groups_in(Map.of(routes, route => (route, true))) == expected
+  expect groups_in(Map.of_pairs(List.filled_by(routes.size, n => (n, routes[n])))) == expected
 }
