@@ -77,7 +77,8 @@ The search goes through `data` records, variants, tuples, optionals, lists, arra
 
 ### Where the proofs stop
 - The search of optionals, lists, sets, deques and maps is proved for items of any type, and that of arrays at a few sizes. Stet proves the search of a record, a variant or a wrapper for one type at a time, and here those are the types in proved.stet, the demo and test/large.stet. Your own `stet prove` may repeat it for yours, which takes some seconds if they have hundreds of fields.
-- Nothing is proved of the search if your configuration holds a value with a `collect_groups` that you wrote, unless you also give it a `groups_at` and prove that the two agree. A field that you `skip` is taken to hold no group, as are the plain types that standard_types.stet lists.
+- A `collect_groups` that you write is trusted to find its own value's groups, unless you also give it a `groups_at` and prove that the two agree. Without that, it's proved that the configuration's other groups are all found, with their paths. Their order, and that nothing else is found, are then only tested.
+- A field that you `skip` is taken to hold no group, as are the plain types that standard_types.stet lists.
 - A map's key goes into a path as its own type prints it. That the search uses that text is only tested.
 - The proofs are about calls that return. A configuration that's deep enough to run out of stack causes a panic.
 

@@ -21,6 +21,12 @@ pub spec fn adds_exactly(before: [Field], after: [Field], added: [Finding]) -> B
   }
 }
 
+spec fn keeps(before: [Field], after: [Field]) -> Bool {
+  opaque
+
+  every finding in as_findings(before) { as_findings(after).has(finding) }
+}
+
 proof fn adds_in_turn(
   start: [Field],
   middle: [Field],
@@ -28,7 +34,7 @@ proof fn adds_in_turn(
   first: [Finding],
   second: [Finding],
 ) {
-  require adds_exactly(start, middle, first), adds_exactly(middle, end, second)
+  require adds_exactly(start, middle, first), adds_exactly(middle, end, second), keeps(middle, end)
 
   claim adds_exactly(start, end, first + second)
 }

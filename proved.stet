@@ -58,7 +58,7 @@ pub fn check_borrowed(config: Borrowed, zones: [Zone]) fails Refused {
     == (is_allowed(config.group, zones)
       and every group in config.spares { is_allowed(group, zones) })
 
-  proof sees_groups(config.spares, config.spares.size, dotted("", "spares"), zones)
+  proof sees_borrowed(config, "", zones)
   check_config(config, zones)
 }
 

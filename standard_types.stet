@@ -26,7 +26,7 @@ pub Slice<T: Config> is Config {
     for index, item in self {
       invariant adds_exactly(old found, found, in_items(self, index, path))
 
-      item.collect_groups("{path}[{index}]", edit found)
+      collect_part(item, "{path}[{index}]", edit found)
     }
   }
 
@@ -54,7 +54,7 @@ pub Deque<T: Config> is Config {
     for index, item in self {
       invariant adds_exactly(old found, found, in_deque(self, index, path))
 
-      item.collect_groups("{path}[{index}]", edit found)
+      collect_part(item, "{path}[{index}]", edit found)
     }
   }
 
@@ -67,7 +67,7 @@ pub Set<T: Config + Key> is Config {
     for item in self {
       invariant adds_exactly(old found, found, in_set(self, index, path))
 
-      item.collect_groups("{path}[{index}]", edit found)
+      collect_part(item, "{path}[{index}]", edit found)
       index += 1
     }
   }
@@ -82,8 +82,8 @@ pub Map<K: Config + Key + Shown, V: Config> is Config {
       invariant adds_exactly(old found, found, in_map(self, @size - _rest.size(), path))
 
       name = key_text(key)
-      key.collect_groups("{named_path(path, "keys")}[{name}]", edit found)
-      value.collect_groups("{path}[{name}]", edit found)
+      collect_part(key, "{named_path(path, "keys")}[{name}]", edit found)
+      collect_part(value, "{path}[{name}]", edit found)
     }
   }
 

@@ -28,6 +28,17 @@ pub fn find_groups(config: any Config) -> List<Field> {
   found
 }
 
+// Searches one of a value's several parts. A user's `collect_groups` can do anything to the list
+// that it's given, so each part gets an empty one, and can't lose what was found in the others.
+fn collect_part(value: any Config, path: Str, edit found: List<Field>) {
+  claim adds_exactly(old found, found, value.groups_at(path))
+  claim keeps(old found, found)
+
+  var own = List<Field>()
+  value.collect_groups(path, edit own)
+  found.append(own)
+}
+
 pub Group is Config {
   fn collect_groups(self, path: Str, edit found: List<Field>) {
     found.push(Field { path, group: self })
@@ -56,7 +67,7 @@ every record of Config is Config {
 
       spec before = found
       spec next = self[part].groups_at(dotted(path, label(part.name, part.index)))
-      self[part].collect_groups(part_path(path, part.name, part.index), edit found)
+      collect_part(self[part], part_path(path, part.name, part.index), edit found)
 
       // This package's types don't need this step. But a user's proof repeats this one, and is lost
       // without it if their record is wide (test/importer.sh).
@@ -89,9 +100,9 @@ every variant of Config is Config {
           spec next =
             values[part].groups_at(in_case(path, case.name, case.size, part.name, part.index))
           if case.size == 1 and part.name.is_empty() {
-            values[part].collect_groups(case_path, edit found)
+            collect_part(values[part], case_path, edit found)
           } else {
-            values[part].collect_groups(part_path(case_path, part.name, part.index), edit found)
+            collect_part(values[part], part_path(case_path, part.name, part.index), edit found)
           }
 
           // As in a record, this step is for a user's case that has many values.

@@ -48,6 +48,16 @@ proof fn sees_listed(listed: Listed, path: [u8], zones: [Zone]) {
   sees_keys(listed.rates, listed.rates.size, dotted(path, "rates"), zones)
 }
 
+proof fn sees_borrowed(config: Borrowed, path: [u8], zones: [Zone]) {
+  claim agrees(
+    Config.groups_at(config, path),
+    is_allowed(config.group, zones) and every group in config.spares { is_allowed(group, zones) },
+    zones,
+  )
+
+  sees_groups(config.spares, config.spares.size, dotted(path, "spares"), zones)
+}
+
 proof fn sees_groups(groups: [Group], count: Int, path: [u8], zones: [Zone]) {
   require 0 <= count <= groups.size
   claim agrees(
