@@ -53,13 +53,16 @@ The demo reads a configuration and its zones from JSON files. These two have a l
 ## What a configuration can hold
 **Only a `Group` is checked.** An address that's kept as a `Text` or an `addr.Addr` isn't.
 
-The search goes through `data` records, variants, tuples, optionals, lists, arrays, sets, deques, a map's keys and values, boxes, and refined or distinct types. Numbers, text, times, paths, URLs and hosts can sit beside the groups. A type that it can't see into is a compile error, so that no group is passed over silently. Import `Config`, and add a line beside your type:
+**Nor is a `Group` in a column of a `table`,** such as `table Channel | group: Group { … }`, until you give the table a `collect_groups`. Stet shows a table to a package as a plain variant with no columns, so there's no error to warn you.
+
+The search goes through `data` records, variants, tuples, optionals, lists, arrays, sets, deques, a map's keys and values, boxes, and refined or distinct types. Numbers, text, times, paths, URLs and hosts can sit beside the groups. Apart from a table, a type that it can't see into is a compile error, so that no group is passed over silently. Import `Config`, and add a line beside your type:
 
 | For | Write |
 |-|-|
 | A type of yours with private fields | `pub Sender is Config { may read }` |
 | A field that holds no group, such as a `settings.Secret` | `Sender is Config { skip key }` |
 | Another package's container of groups | A distinct type with its own `collect_groups`, as at the end of tests/standard_types.tests |
+| A table with a column that holds groups | Its own `collect_groups`, as at the end of tests/own_search.tests |
 
 ## What's proved
 **The rule**
@@ -69,7 +72,7 @@ The search goes through `data` records, variants, tuples, optionals, lists, arra
 - A refusal's `problems` has every leak and every scoped group without a zone, among the groups that were found. Each is there once, with the right field, group, zone and boundary, and nothing else is listed. They're in the order of the fields, then the zones, then the boundaries.
 
 **The search**
-- It finds every group in a configuration, in order and with its path, and nothing else, however large or deep the configuration is.
+- It finds every group that's stored in a configuration, in order and with its path, and nothing else, however large or deep the configuration is.
 - For a tree of sections that has every kind of holder (proved.stet), a configuration is accepted exactly when all of its groups keep the rule. That claim lists the groups by hand, without the search's own definitions.
 
 **Text**
@@ -78,7 +81,7 @@ The search goes through `data` records, variants, tuples, optionals, lists, arra
 ### Where the proofs stop
 - The search of optionals, lists, sets, deques and maps is proved for items of any type, and that of arrays at a few sizes. Stet proves the search of a record, a variant or a wrapper for one type at a time, and here those are the types in proved.stet, the demo and test/large.stet. Your own `stet prove` may repeat it for yours, which takes some seconds if they have hundreds of fields.
 - A `collect_groups` that you write is trusted to find its own value's groups, unless you also give it a `groups_at` and prove that the two agree. Without that, it's proved that the configuration's other groups are all found, with their paths. Their order, and that nothing else is found, are then only tested.
-- A field that you `skip` is taken to hold no group, as are the plain types that standard_types.stet lists.
+- A field that you `skip` is taken to hold no group, as are a table's columns and the plain types that standard_types.stet lists.
 - A map's key goes into a path as its own type prints it. That the search uses that text is only tested.
 - The proofs are about calls that return. A configuration that's deep enough to run out of stack causes a panic.
 

@@ -54,3 +54,24 @@ test "nor another item of a collection" (members: Set<Route>) {
   expect groups_in(Map.of(routes, route => (route, true))) == expected
   expect groups_in(Map.of_pairs(List.filled_by(routes.size, n => (n, routes[n])))) == expected
 }
+
+// The search can't see a table's columns, so this is the line that README.md asks for.
+table Channel | group: Group {
+  mdns        | Group(224, 0, 0, 251)
+  sport       | stray
+}
+
+Channel is Config {
+  fn collect_groups(self, path: Str, edit found: List<Field>) {
+    @group.collect_groups("{path}.group", edit found)
+  }
+}
+
+data Receiver { channel: Channel }
+
+test "a table's column is checked once the table has a search of its own" {
+  check_config(Receiver { channel: :mdns }, [])
+
+  refused = Refused { problems: [:no_zone(Field { path: "channel.group", group: stray })] }
+  expect check_config(Receiver { channel: :sport }, []) fails refused
+}
