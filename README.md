@@ -64,6 +64,8 @@ The search goes through `data` records, variants, tuples, optionals, lists, arra
 | Another package's container of groups | A distinct type with its own `collect_groups`, as at the end of tests/standard_types.tests |
 | A table with a column that holds groups | Its own `collect_groups`, as at the end of tests/own_search.tests |
 
+A map's key goes into the path, and so into a refusal and any log of it. So don't key groups by a secret. The key's type has to be printable, which rules out a bare optional or bytes until you wrap it in a record.
+
 ## What's proved
 **The rule**
 - An address is scoped exactly when its top eight bits are 239.
@@ -83,7 +85,7 @@ The search goes through `data` records, variants, tuples, optionals, lists, arra
 - A `collect_groups` that you write is trusted to find its own value's groups, unless you also give it a `groups_at` and prove that the two agree. Without that, it's proved that the configuration's other groups are all found, with their paths. Their order, and that nothing else is found, are then only tested.
 - A field that you `skip` is taken to hold no group, as are a table's columns and the plain types that standard_types.stet lists.
 - A map's key goes into a path as its own type prints it. That the search uses that text is only tested.
-- The proofs are about calls that return. A configuration that's deep enough to run out of stack causes a panic.
+- The proofs are about calls that return. A very deep configuration can run out of stack or memory. Memory grows with the square of the depth, to about 400 MB at 10,000 levels.
 
 ### Only tested, or checked at run time
 - A type that the search can't see into doesn't compile (test/hidden_groups.sh).
