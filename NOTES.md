@@ -1,24 +1,31 @@
 # Notes
 
 ## Open questions about the spec
-- **What if no zone owns a scoped group?** It's refused, since nothing is known to keep it in. That refusal names the field and the group, and has no boundary to name.
-- **What if several zones own it?** The spec speaks of one zone, but its rule for owning lets prefixes overlap. The group has to be filtered at every boundary of every zone that owns it, and not just the one with the longest prefix.
-- **What if a zone has no boundaries?** It's taken to be an isolated network, with no edge to leak past, so its groups are accepted. The list of boundaries has no default, so an operator has to write the empty list on purpose.
-- **Is a `table`'s column a group address field?** It reads like one, as `config.channel.group`, but the search can't see it or tell a table from another variant. So a leak there is accepted, with no warning, unless the table has its own `collect_groups`. The alternative is to make users write a line for every variant, which would prompt them but still wouldn't find the column.
+- **Should the problem of a single address always quote its path?** The ticket for pools shows `field "video": group 239.1.128.0 leaks …`, but also says that a group's wording stays as it was, and that a run of one address is worded the same. That wording leaves a plain word unquoted, as in `field video: group …`, so it's kept, and four lines of the ticket's cases 1, 4 and 6 come out without their quotes. A longer run always quotes its path, as the ticket shows. Quoting them all would be more uniform, but would change what's logged for configurations that have no pools.
 
 ## Rules that must always hold
 1. If my configuration is accepted, each of its scoped groups has a zone, and every boundary of that zone filters it.
-2. No group address field is overlooked, however deep it is in my configuration, and whatever another field's `collect_groups` does.
+2. No group address field or pool is overlooked, however deep it is in my configuration, and whatever another field's `collect_groups` does.
 3. An address is scoped exactly when its top eight bits are 239, and no other address is ever refused on scope grounds.
 4. A zone owns an address exactly when the zone's prefix matches its leading bits.
 5. A refusal names the field, the group and the boundary of every leak, and blames nothing that's sound.
+6. A configuration with a pool is accepted exactly when it would be with each of the pool's addresses listed as a group.
+7. A refusal's runs cover every address of a pool that leaks or has no zone, once for each boundary that it leaks through, and no address that's sound.
 
 ## Other rules
-- A `Group` may be any IPv4 address. One that isn't multicast is outside the scoped block, so it's accepted.
-- A boundary's filters only deny. They have no order, and there are no exceptions to them.
+- A scoped group that no zone owns is refused. That problem has no boundary to name.
+- Every zone that owns a group is checked, and not just the one with the longest prefix.
+- A zone with an empty list of boundaries is isolated, so its groups are accepted. The list has no default, so an operator has to write it on purpose.
+- A `table`'s column is checked only if the table has a `collect_groups` of its own.
+- A `Group` may be any IPv4 address, and a `Pool` may cover any, even all of them. One that isn't multicast is outside the scoped block, so it's accepted.
+- A boundary's filters only deny. They have no order, and there are no exceptions to them. They may cover a pool between them.
 - Text with a leading zero in a number isn't read, and nor is a prefix with bits set past its length. A lone address is read as a /32.
-- A `Prefix` in a configuration isn't a group address field, so a configuration can carry its own zones.
-- Problems come in the order of the fields, then the zones, then the boundaries. Names needn't be unique.
+- A pool is read as `first-last`, a prefix or a lone address, with no spaces. Its last address is never below its first. It's printed as `first-last`, or as the lone address if it has only one.
+- A `Prefix` in a configuration isn't checked, so a configuration can carry its own zones.
+- A pool is found wherever a group would be, by the same path, and is listed whole. A group is listed as a pool of one address.
+- Problems come in the order of the fields. A field's runs that have no zone come first, and then its leaks, in the order of the zones and then the boundaries. Within each of those, the lowest run comes first.
+- Each run is as long as it can be, but runs of different fields, zones or boundaries are never joined. Names needn't be unique.
+- Time and memory don't grow with the number of addresses in a pool.
 - The list that a user's `collect_groups` is given has none of the groups from other fields, items or entries.
 - A path has `.name` for a field or a variant's case, `.0` for a part with no name, `[2]` for a position from 0, `[east]` for a map's value and `.keys[239.1.2.3]` for its key. Optionals, wrappers and a case's only unnamed value add nothing.
 - In a problem's wording, a path or a name is cut after 1,000 bytes, and ends in `...`. The `Problem` itself has all of it.
