@@ -1,4 +1,4 @@
-// Group addresses, and the prefixes that match them.
+// Group addresses, pools of them, and the prefixes that match them.
 
 part of groupscope
 
@@ -45,6 +45,33 @@ pub fn Prefix.matches(self, group: Group) -> Bool {
 // A word whose first `length` bits are set.
 fn mask(length: PrefixLength) -> u32 { ~u32(u64(0xffff_ffff) >> length) }
 
+// Every address from `first` to `last`, both included. A field of this type is checked as if each
+// of them were listed as a Group.
+pub data Pool { first: Group, last: Group } where first.bits <= last.bits
+
+// `Pool(Group(239, 1, 0, 10), Group(239, 1, 0, 200))` is 239.1.0.10-239.1.0.200.
+pub fn Pool.new(first: Group, last: Group) -> Pool {
+  require first.bits <= last.bits
+
+  claim result.first == first and result.last == last
+
+  Pool { first, last }
+}
+
+// The pool that has just this address.
+pub fn Group.to_pool(self) -> Pool {
+  claim result.first == self and result.last == self
+
+  Pool { first: self, last: self }
+}
+
+// The pool of all the addresses that the prefix matches.
+pub fn Prefix.to_pool(self) -> Pool {
+  claim every group: Group { is_in(group, result) == has_prefix(group, self) }
+
+  Pool { first: @first, last: Group { bits: @first.bits | ~mask(@length) } }
+}
+
 // The claims' definitions follow the spec's words, and share nothing with the code above.
 
 pub spec fn starts_with_239(group: Group) -> Bool { group.bits / 0x0100_0000 == 239 }
@@ -53,6 +80,10 @@ pub spec fn has_prefix(group: Group, prefix: Prefix) -> Bool {
   every at in 0..32 {
     if at < prefix.length { bit(group, at) == bit(prefix.first, at) }
   }
+}
+
+pub spec fn is_in(group: Group, pool: Pool) -> Bool {
+  pool.first.bits <= group.bits <= pool.last.bits
 }
 
 // Bit 0 is the leading one.

@@ -1,4 +1,5 @@
-// How groups and prefixes are written, in JSON or any other format, and how a refusal is worded.
+// How groups, prefixes and pools are written, in JSON or any other format, and how a refusal is
+// worded.
 
 part of groupscope
 
@@ -43,6 +44,23 @@ pub fn Prefix.parse(text: Str) -> Prefix? {
   Prefix(Group { bits }, network.prefix_length)
 }
 
+// Reads a pool such as 239.1.0.10-239.1.0.200, a prefix or a lone address. Returns none if it's
+// malformed, or its last address is below its first.
+pub fn Pool.parse(text: Str) -> Pool? {
+  claim never panics
+  claim if result is some(pool) { spells_pool(text, pool) }
+  claim every pool: Pool {
+    if spells_pool(text, pool) { result == pool }
+  }
+
+  (start, rest) = text.cut('-')
+  end = rest else return (try Prefix.parse(text)).to_pool()
+  first = try Group.parse(start)
+  last = try Group.parse(end)
+  if last.bits < first.bits { return none }
+  Pool { first, last }
+}
+
 pub Group is Shown, FromText {
   misfit = "must be an IPv4 address, such as 239.1.2.3"
 
@@ -72,6 +90,22 @@ pub Prefix is Shown, FromText {
     claim result == Prefix.parse(text)
 
     Prefix.parse(text)
+  }
+}
+
+pub Pool is Shown, FromText {
+  misfit = "must be a rising IPv4 range such as 239.1.0.10-239.1.0.200, a prefix or an address"
+
+  fn text(self) -> Text {
+    claim result == if @first == @last { ip_dotted(@first.bits) } else { as_range(self) }
+
+    if @first == @last { "{@first}" } else { "{@first}-{@last}" }
+  }
+
+  fn read(text: Str) -> Pool? {
+    claim result == Pool.parse(text)
+
+    Pool.parse(text)
   }
 }
 
@@ -111,4 +145,12 @@ pub spec fn spells(text: [u8], prefix: Prefix) -> Bool {
 
 spec fn in_cidr(prefix: Prefix) -> [u8] {
   ip_dotted(prefix.first.bits) + "/" + signed_decimal(prefix.length)
+}
+
+pub spec fn spells_pool(text: [u8], pool: Pool) -> Bool {
+  text == as_range(pool) or any prefix: Prefix { spells(text, prefix) and prefix.to_pool() == pool }
+}
+
+spec fn as_range(pool: Pool) -> [u8] {
+  ip_dotted(pool.first.bits) + "-" + ip_dotted(pool.last.bits)
 }

@@ -1,3 +1,5 @@
+import json { Json }
+
 test "groups and prefixes are written in dotted decimal" {
   expect Group.parse("239.1.2.3") == Group(239, 1, 2, 3)
   expect "{Group(239, 1, 2, 3)}" == "239.1.2.3"
@@ -34,6 +36,48 @@ test "what's printed reads back" (group: Group) {
     prefix = Prefix(Group { bits: group.bits & mask(length) }, length)
     expect Prefix.parse("{prefix}") == prefix
   }
+}
+
+test "a pool is read as a range or a prefix, and printed as a range" {
+  pool = Pool(Group(239, 1, 0, 0), Group(239, 1, 0, 255))
+  expect Pool.parse(each("239.1.0.0/24", "239.1.0.0-239.1.0.255")) == pool
+  expect "{pool}" == "239.1.0.0-239.1.0.255"
+  expect Pool.parse("0.0.0.0/0").map(all => "{all}") == "0.0.0.0-255.255.255.255"
+}
+
+test "a pool of one address is printed as that address" {
+  text = each("239.1.0.7", "239.1.0.7/32", "239.1.0.7-239.1.0.7")
+  expect Pool.parse(text).map(pool => "{pool}") == "239.1.0.7"
+}
+
+data Service is Json { video: Pool }
+
+test "a malformed pool isn't read, and JSON's error names its field" {
+  text = each(
+    "239.1.0.9-239.1.0.8",
+    "239.1.0.1 - 239.1.0.9",
+    "239.1.0.1-9",
+    "239.1.0.1-",
+    "239.1.0.1-239.1.0.09",
+    "239.1.0.0/24-239.1.1.0",
+    "239.1.0.1-239.1.0.2-239.1.0.3",
+    "239.1.0.1/24",
+    "",
+    "-",
+    "-239.1.0.1",
+    "239.1.0.0-239.1.1.0/32",
+    "239.0.0.0/-0",
+    "ff05::1-ff05::9",
+  )
+
+  expect Pool.parse(text) is none
+  expect json.decode<Service>("\{\"video\":\"{text}\"}") fails json.Error { path: "video", .. }
+}
+
+test "a pool reads back from its text and its JSON" (video: Pool) {
+  expect Pool.parse("{video}") == video
+  expect json.encode(Service { video }) == "\{\"video\":\"{video}\"}"
+  expect json.decode<Service>(json.encode(Service { video })) == Service { video }
 }
 
 test "a refusal names each field, group and boundary" {
