@@ -2,11 +2,11 @@
 
 part of groupscope
 
-// A group and its path, or a value whose own `collect_groups` doesn't say what it holds.
-pub spec type Finding = group(List<u8>, Group) | unknown
+// A pool and its path, or a value whose own `collect_groups` doesn't say what it holds.
+pub spec type Finding = pool(List<u8>, Pool) | unknown
 
 pub spec fn as_findings(fields: [Field]) -> [Finding] {
-  fields.map(field => Finding.group(field.path, field.group))
+  fields.map(field => Finding.pool(field.path, field.pool))
 }
 
 // Whether the list keeps what it had, and gains just these groups, in this order. A user's own

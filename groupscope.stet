@@ -18,7 +18,7 @@ import type_parts { Array, Optional, Read, Slice }
 pub fn check_config(config: any Config, zones: [Zone]) fails Refused {
   spec fields = find_groups(config)
 
-  claim succeeds == every field in fields { is_allowed(field.group, zones) }
+  claim succeeds == every field in fields { is_pool_allowed(field.pool, zones) }
   claim if fails Refused { problems } { is_exact_report(problems, fields, zones) }
   claim if fails Refused { problems } { problems == report_in_order(fields, zones) }
 

@@ -81,8 +81,8 @@ test "a pool reads back from its text and its JSON" (video: Pool) {
 }
 
 test "a refusal names each field, group and boundary" {
-  backup = Field { path: "feeds[1].backup", group: Group(239, 1, 200, 2) }
-  control = Field { path: "control", group: Group(239, 9, 0, 1) }
+  backup = Field { path: "feeds[1].backup", pool: Group(239, 1, 200, 2).to_pool() }
+  control = Field { path: "control", pool: Group(239, 9, 0, 1).to_pool() }
   refused = Refused {
     problems: [:leak(Leak { field: backup, zone: "campus", boundary: "wan0" }), :no_zone(control)],
   }
@@ -94,20 +94,20 @@ test "a refusal names each field, group and boundary" {
 }
 
 test "a name can't add a line to a refusal" {
-  field = Field { path: "feeds[a\nb]", group: Group(239, 1, 2, 3) }
+  field = Field { path: "feeds[a\nb]", pool: Group(239, 1, 2, 3).to_pool() }
   refused = Refused { problems: [:leak(Leak { field, zone: "c\nd", boundary: "e\nf" })] }
   expect "{refused}".lines().size == 1
 }
 
 test "nor can the path of a group that has no zone" {
-  field = Field { path: "feeds[a\nb]", group: Group(239, 1, 2, 3) }
+  field = Field { path: "feeds[a\nb]", pool: Group(239, 1, 2, 3).to_pool() }
   expect "{Refused { problems: [:no_zone(field)] }}"
     == `field "feeds[a\x0ab]": group 239.1.2.3 is scoped, but no zone owns it`
 }
 
 test "a long refusal is printed whole, with its repeats and in its order" {
   paths = List.filled_by(1000, n => "feed{(999 - n) / 2}")
-  problems = paths.map(path => Problem.no_zone(Field { path, group: Group(239, 9, 0, 1) }))
+  problems = paths.map(path => Problem.no_zone(Field { path, pool: Group(239, 9, 0, 1).to_pool() }))
   expect "{Refused { problems }}"
     == paths.map(path => "field {path}: group 239.9.0.1 is scoped, but no zone owns it").join("; ")
 }
@@ -116,7 +116,7 @@ test "a log gets all of a long refusal, as it does when main fails" {
   count = each(0, 1, 2, 3, 400)
   problems = List.filled_by(count, n => Problem.no_zone(Field {
     path: "feed{n}",
-    group: Group(239, 9, 0, 1),
+    pool: Group(239, 9, 0, 1).to_pool(),
   }))
 
   logged: LogLine = "error: {Refused { problems }}"
@@ -127,7 +127,17 @@ test "a log gets all of a long refusal, as it does when main fails" {
 test "a path or a name is printed whole up to 1,000 bytes, and is then marked as cut" {
   name = "a".repeat(1000)
   (given, shown) = each((name, "\"{name}\""), ("{name}z", "\"{name}...\""))
-  field = Field { path: given, group: Group(239, 1, 2, 3) }
+  field = Field { path: given, pool: Group(239, 1, 2, 3).to_pool() }
   expect "{Problem.leak(Leak { field, zone: given, boundary: given })}"
     == "field {shown}: group 239.1.2.3 leaks out of zone {shown} through boundary {shown}"
+}
+
+test "a run's path is always quoted, and is escaped and cut as a group's is" {
+  long = "a".repeat(1000)
+  (path, shown) = each(("video", "video"), ("a\n\"b", `a\x0a\x22b`), ("{long}z", "{long}..."))
+  field = Field { path, pool: Pool(Group(239, 9, 0, 0), Group(239, 9, 0, 1)) }
+  start = "field \"{shown}\": groups 239.9.0.0-239.9.0.1"
+  expect "{Problem.no_zone(field)}" == "{start} are scoped, but no zone owns them"
+  expect "{Problem.leak(Leak { field, zone: "c\nd", boundary: "wan0" })}"
+    == start + ` leak out of zone "c\x0ad" through boundary wan0`
 }

@@ -5,7 +5,7 @@ part proofs/sections
 
 import ./groupscope {
   Config, Field, Finding, Group, Prefix, Refused, Zone, bracketed, check_config, dotted, in_deque,
-  in_items, in_map, in_set, indexed, is_allowed, key_text,
+  in_items, in_map, in_set, indexed, is_allowed, is_pool_allowed, key_text,
 }
 
 pub type Output =

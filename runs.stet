@@ -16,15 +16,7 @@ fn Pool.overlap(self, other: Pool) -> Pool? {
 fn Pool.runs_outside(self, prefixes: [Prefix]) -> List<Pool> {
   claim are_runs(result, group => is_in(group, self) and not matches_any(group, prefixes))
 
-  var covers = List<Pool>()
-  for prefix in prefixes {
-    cover = @overlap(prefix.to_pool()) else continue
-
-    // A sound group always ends here, before anything is allocated or sorted.
-    if cover == self { return [] }
-    covers.push(cover)
-  }
-
+  var covers = prefixes.filter_map(prefix => @overlap(prefix.to_pool()))
   covers.sort_by_int(cover => cover.first.bits)
 
   // `next` is the lowest address that's still undecided. It's an Int, since it can pass the last.
@@ -59,4 +51,25 @@ spec fn are_runs(runs: [Pool], is_wanted: fn(Group) -> Bool) -> Bool {
     and every later in 0..runs.size {
       every earlier in 0..later { runs[earlier].last.bits + 1 < runs[later].first.bits }
     }
+}
+
+// The runs of the wanted addresses, found by looking at every address that there is.
+spec fn runs_where(is_wanted: fn(Group) -> Bool) -> [Pool] {
+  claim are_runs(result, is_wanted)
+
+  runs_below(0x1_0000_0000, is_wanted)
+}
+
+spec fn runs_below(end: Int, is_wanted: fn(Group) -> Bool) -> [Pool] {
+  require end <= 0x1_0000_0000
+
+  if end <= 0 { return [] }
+  runs = runs_below(end - 1, is_wanted)
+  group = Group { bits: u32(end - 1) }
+  if not is_wanted(group) { return runs }
+  if runs.last() is some(run) and run.last.bits + 1 == group.bits {
+    runs[..runs.size - 1] + [Pool { first: run.first, last: group }]
+  } else {
+    runs + [Pool { first: group, last: group }]
+  }
 }

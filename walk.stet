@@ -41,10 +41,12 @@ fn collect_part(value: any Config, path: Str, edit found: List<Field>) {
 
 pub Group is Config {
   fn collect_groups(self, path: Str, edit found: List<Field>) {
-    found.push(Field { path, group: self })
+    found.push(Field { path, pool: @to_pool() })
   }
 
-  spec fn groups_at(self, path: [u8]) -> [Finding] { [:group(path, self)] }
+  spec fn groups_at(self, path: [u8]) -> [Finding] {
+    [:pool(path, Pool { first: self, last: self })]
+  }
 }
 
 // Marks a type that holds no group address, so that the search stops there.

@@ -10,13 +10,14 @@ pub data Zone { name: Text, prefix: Prefix, boundaries: List<Boundary> }
 // rest.
 pub data Boundary { name: Text, filters: List<Prefix> }
 
-// A group, and where the configuration has it, such as `feeds[2].group`.
-pub data Field { path: Text, group: Group }
+// A pool, and where the configuration has it, such as `feeds[2].group`. A group is a pool of one.
+pub data Field { path: Text, pool: Pool }
 
-// A reason to refuse a configuration. A `no_zone` is a scoped group that no zone owns.
+// A reason to refuse a configuration. Its Field's `pool` is just the run of addresses that it's
+// about. A `no_zone` is a run that's scoped, but that no zone owns.
 pub type Problem = leak(Leak) | no_zone(Field)
 
-// The zone owns the field's group, and this boundary of it lets the group through.
+// The zone owns the field's addresses, and this boundary of it lets them through.
 pub data Leak { field: Field, zone: Text, boundary: Text }
 
 // Everything that's wrong with a configuration, in the order of its fields.
@@ -34,9 +35,9 @@ pub fn Boundary.stops(self, group: Group) -> Bool {
   @filters.any(filter => filter.matches(group))
 }
 
-// Checks groups that the caller has already listed.
+// Checks groups and pools that the caller has already listed.
 pub fn check_fields(fields: [Field], zones: [Zone]) fails Refused {
-  claim succeeds == every field in fields { is_allowed(field.group, zones) }
+  claim succeeds == every field in fields { is_pool_allowed(field.pool, zones) }
   claim if fails Refused { problems } { is_exact_report(problems, fields, zones) }
   claim if fails Refused { problems } { problems == report_in_order(fields, zones) }
 
@@ -44,10 +45,12 @@ pub fn check_fields(fields: [Field], zones: [Zone]) fails Refused {
   // missing.
   claim if succeeds {
     every field in fields {
-      if field.group.is_admin_scoped() {
-        (any zone in zones { zone.owns(field.group) }) and every zone in zones {
-          if zone.owns(field.group) {
-            every boundary in zone.boundaries { boundary.stops(field.group) }
+      every group: Group {
+        if is_in(group, field.pool) and group.is_admin_scoped() {
+          (any zone in zones { zone.owns(group) }) and every zone in zones {
+            if zone.owns(group) {
+              every boundary in zone.boundaries { boundary.stops(group) }
+            }
           }
         }
       }
@@ -56,7 +59,7 @@ pub fn check_fields(fields: [Field], zones: [Zone]) fails Refused {
 
   // Nobody who stays outside 239.0.0.0/8 is refused, whatever the zones say.
   claim if every field in fields {
-    field.group.bits < 0xef00_0000 or field.group.bits >= 0xf000_0000
+    field.pool.last.bits < 0xef00_0000 or field.pool.first.bits >= 0xf000_0000
   } {
     succeeds
   }
@@ -65,28 +68,54 @@ pub fn check_fields(fields: [Field], zones: [Zone]) fails Refused {
   if not problems.is_empty() { fail Refused { problems } }
 }
 
-// Every zone that owns the group counts, and not just the narrowest. The same prefix is often
+// Every zone that owns an address counts, and not just the narrowest. The same prefix is often
 // reused at several sites, and a configuration doesn't say which one it will run at.
 fn problems_of(field: Field, zones: [Zone]) -> List<Problem> {
-  claim result.is_empty() == is_allowed(field.group, zones)
+  claim result.is_empty() == is_pool_allowed(field.pool, zones)
   claim every problem in result { is_real(problem, field, zones) }
   claim reports_all(result, field, zones)
   claim result == field_report(field, zones)
 
-  if not field.group.is_admin_scoped() { return [] }
-  if not zones.any(zone => zone.owns(field.group)) { return [:no_zone(field)] }
-  zones.flat_map(zone => if zone.owns(field.group) { zone.leaks_of(field) } else { [] })
+  if field.pool.first != field.pool.last { return pool_problems(field, zones) }
+
+  // `pool_problems` would give a lone group the same answer, but takes up to five times as long.
+  group = field.pool.first
+  if not group.is_admin_scoped() { return [] }
+  if not zones.any(zone => zone.owns(group)) { return [:no_zone(field)] }
+  zones.flat_map(zone => if zone.owns(group) { zone.leaks_of(field) } else { [] })
 }
 
 fn Zone.leaks_of(self, field: Field) -> List<Problem> {
-  claim if starts_with_239(field.group) and has_prefix(field.group, @prefix) {
+  claim if field.pool.first == field.pool.last
+      and starts_with_239(field.pool.first)
+      and has_prefix(field.pool.first, @prefix) {
     result == zone_report(field, self)
   }
 
   @boundaries.filter_map(boundary => {
-    if boundary.stops(field.group) { return none }
+    if boundary.stops(field.pool.first) { return none }
     Problem.leak(Leak { field, zone: @name, boundary: boundary.name })
   })
+}
+
+const scoped_block = Pool(Group(239, 0, 0, 0), Group(239, 255, 255, 255))
+
+fn pool_problems(field: Field, zones: [Zone]) -> List<Problem> {
+  claim result == field_report(field, zones)
+
+  scoped = field.pool.overlap(scoped_block) else return []
+  strays = scoped.runs_outside(zones.map(zone => zone.prefix))
+  strays.map(run => Problem.no_zone(Field { path: field.path, pool: run }))
+    + zones.flat_map(zone => {
+      owned = scoped.overlap(zone.prefix.to_pool()) else return []
+      zone.leaking_runs(field.path, owned)
+    })
+}
+
+fn Zone.leaking_runs(self, path: Str, owned: Pool) -> List<Problem> {
+  @boundaries.flat_map(boundary => owned.runs_outside(boundary.filters).map(run => {
+    Problem.leak(Leak { field: Field { path, pool: run }, zone: @name, boundary: boundary.name })
+  }))
 }
 
 // The claims' definitions, which call none of the code above.
@@ -111,31 +140,73 @@ pub spec fn is_allowed(group: Group, zones: [Zone]) -> Bool {
   }
 }
 
-// Whether the problem is about this field, and all that it says is true.
+// Whether each of the pool's addresses would be allowed as a group.
+pub spec fn is_pool_allowed(pool: Pool, zones: [Zone]) -> Bool {
+  every group: Group {
+    if is_in(group, pool) { is_allowed(group, zones) }
+  }
+}
+
+spec fn is_stray(group: Group, zones: [Zone]) -> Bool {
+  starts_with_239(group) and not has_zone(group, zones)
+}
+
+// Whether the problem is about this field, and all that it says is true of each address in its run.
 pub spec fn is_real(problem: Problem, field: Field, zones: [Zone]) -> Bool {
   match problem {
-    :no_zone(blamed) =>
-      blamed == field and starts_with_239(field.group) and not has_zone(field.group, zones)
-    :leak(leak) => leak.field == field and any zone in zones {
+    :no_zone(blamed) => is_part(blamed, field) and every group: Group {
+      if is_in(group, blamed.pool) { is_stray(group, zones) }
+    }
+    :leak(leak) => is_part(leak.field, field) and any zone in zones {
       zone.name == leak.zone and any boundary in zone.boundaries {
-        boundary.name == leak.boundary and leaks(field.group, zone, boundary)
+        boundary.name == leak.boundary and every group: Group {
+          if is_in(group, leak.field.pool) { leaks(group, zone, boundary) }
+        }
       }
     }
   }
 }
 
-// Whether the list has everything that's wrong with this field.
+spec fn is_part(blamed: Field, field: Field) -> Bool {
+  blamed.path == field.path
+    and is_in(blamed.pool.first, field.pool)
+    and is_in(blamed.pool.last, field.pool)
+}
+
+// Whether the list has everything that's wrong with each address of this field.
 pub spec fn reports_all(problems: [Problem], field: Field, zones: [Zone]) -> Bool {
-  (if starts_with_239(field.group) and not has_zone(field.group, zones) {
-    problems.has(:no_zone(field))
-  })
-    and every zone in zones {
-      every boundary in zone.boundaries {
-        if leaks(field.group, zone, boundary) {
-          problems.has(:leak(Leak { field, zone: zone.name, boundary: boundary.name }))
+  every group: Group {
+    if is_in(group, field.pool) {
+      (if is_stray(group, zones) {
+        any problem in problems { names_stray(problem, field, group) }
+      })
+        and every zone in zones {
+          every boundary in zone.boundaries {
+            if leaks(group, zone, boundary) {
+              any problem in problems { names_leak(problem, field, group, zone, boundary) }
+            }
+          }
         }
-      }
     }
+  }
+}
+
+spec fn names_stray(problem: Problem, field: Field, group: Group) -> Bool {
+  problem is :no_zone(blamed) and is_part(blamed, field) and is_in(group, blamed.pool)
+}
+
+spec fn names_leak(
+  problem: Problem,
+  field: Field,
+  group: Group,
+  zone: Zone,
+  boundary: Boundary,
+) -> Bool {
+  problem is :leak(leak)
+    and is_part(leak.field, field)
+    and is_in(group, leak.field.pool)
+    and leak.zone == zone.name
+    and leak.boundary == boundary.name
 }
 
 // Whether the list has everything that's wrong with these fields, and nothing else.
@@ -145,33 +216,31 @@ pub spec fn is_exact_report(problems: [Problem], fields: [Field], zones: [Zone])
   }) and every field in fields { reports_all(problems, field, zones) }
 }
 
-// The problems in the order of the fields, then the zones, then the boundaries. Each leak is there
-// once, even if its names are the same as another's.
+// The problems in the order of the fields. Each field has its runs with no zone, and then its leaks
+// in the order of the zones and the boundaries. Each leak is there once, even if its names are the
+// same as another's.
 pub spec fn report_in_order(fields: [Field], zones: [Zone]) -> [Problem] {
   fields.flat_map(field => field_report(field, zones))
 }
 
 spec fn field_report(field: Field, zones: [Zone]) -> [Problem] {
-  if starts_with_239(field.group) and not has_zone(field.group, zones) { return [:no_zone(field)] }
-  zones.flat_map(zone => zone_report(field, zone))
+  stray_report(field, zones) + zones.flat_map(zone => zone_report(field, zone))
+}
+
+spec fn stray_report(field: Field, zones: [Zone]) -> [Problem] {
+  runs = runs_where(group => is_in(group, field.pool) and is_stray(group, zones))
+  runs.map(run => Problem.no_zone(Field { path: field.path, pool: run }))
 }
 
 spec fn zone_report(field: Field, zone: Zone) -> [Problem] {
-  opaque
+  zone.boundaries.flat_map(boundary => boundary_report(field, zone, boundary))
+}
 
-  claim every boundary in zone.boundaries {
-    if leaks(field.group, zone, boundary) {
-      result.has(:leak(Leak { field, zone: zone.name, boundary: boundary.name }))
-    }
-  }
-
-  claim if not (starts_with_239(field.group) and has_prefix(field.group, zone.prefix)) {
-    result.size == 0
-  }
-
-  zone.boundaries.flat_map(boundary => if leaks(field.group, zone, boundary) {
-    [Problem.leak(Leak { field, zone: zone.name, boundary: boundary.name })]
-  } else {
-    []
-  })
+spec fn boundary_report(field: Field, zone: Zone, boundary: Boundary) -> [Problem] {
+  runs = runs_where(group => is_in(group, field.pool) and leaks(group, zone, boundary))
+  runs.map(run => Problem.leak(Leak {
+    field: Field { path: field.path, pool: run },
+    zone: zone.name,
+    boundary: boundary.name,
+  }))
 }

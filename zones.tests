@@ -15,8 +15,8 @@ fn refusals(fields: [Field], zones: [Zone]) -> List<Problem> {
   []
 }
 
-const video = Field { path: "video", group: Group(239, 1, 2, 3) }
-const audio = Field { path: "audio", group: Group(239, 1, 200, 3) }
+const video = Field { path: "video", pool: Group(239, 1, 2, 3).to_pool() }
+const audio = Field { path: "audio", pool: Group(239, 1, 200, 3).to_pool() }
 
 test "a group is accepted if every boundary has some filter for it" {
   wan = boundary("wan", ["239.0.0.0/8"])
@@ -36,7 +36,7 @@ test "each boundary that lets a group through is named, in order" {
 }
 
 test "problems come in the order of the fields, then the zones, then the boundaries" {
-  stray = Field { path: "stray", group: Group(239, 9, 0, 1) }
+  stray = Field { path: "stray", pool: Group(239, 9, 0, 1).to_pool() }
 
   // Neither the names nor the prefixes are sorted, so only the given order passes.
   zones = [
@@ -86,6 +86,38 @@ test "nothing leaks from a zone with no boundaries" {
 
 test "an address outside the block is accepted, even in a zone that filters nothing" {
   group = each(Group(238, 255, 255, 255), Group(240, 0, 0, 0), Group(10, 0, 0, 239))
-  check_fields([Field { path: "feed", group }], [])
-  check_fields([Field { path: "feed", group }], [zone("all", "0.0.0.0/0", [boundary("gap", [])])])
+  check_fields([Field { path: "feed", pool: group.to_pool() }], [])
+  check_fields(
+    [Field { path: "feed", pool: group.to_pool() }],
+    [zone("all", "0.0.0.0/0", [boundary("gap", [])])],
+  )
+}
+
+fn video_pool(text: Str) -> Field {
+  Field { path: "video", pool: Pool.parse(text) else panic("{text} isn't a pool") }
+}
+
+test "each problem of a pool holds its own run, and those with no zone come first" {
+  campus = zone("campus", "239.1.0.0/16", [boundary("lab", ["239.1.64.0/18"])])
+  expect refusals([video_pool("239.0.255.0-239.2.0.0")], [campus]) == [
+    :no_zone(video_pool("239.0.255.0/24")),
+    :no_zone(video_pool("239.2.0.0")),
+    leak(video_pool("239.1.0.0/18"), "campus", "lab"),
+    leak(video_pool("239.1.128.0/17"), "campus", "lab"),
+  ]
+}
+
+test "runs that touch aren't joined across fields, zones or boundaries of the same name" {
+  (low, high, both) =
+    (video_pool("239.1.0.0/24"), video_pool("239.1.1.0/24"), video_pool("239.1.0.0/23"))
+  open = boundary("wan", [])
+  halves = [boundary("wan", ["239.1.1.0/24"]), boundary("wan", ["239.1.0.0/24"])]
+  expected = [leak(low, "campus", "wan"), leak(high, "campus", "wan")]
+  expect refusals([low, high], []) == [:no_zone(low), :no_zone(high)]
+  expect refusals([low, high], [zone("campus", "239.1.0.0/16", [open])]) == expected
+  expect refusals([both], [zone("campus", "239.1.0.0/16", halves.list())]) == expected
+  expect refusals(
+    [both],
+    [zone("campus", "239.1.0.0/24", [open]), zone("campus", "239.1.1.0/24", [open])],
+  ) == expected
 }

@@ -6,7 +6,8 @@ part of proved
 // Whether nothing in the list is unknown, and `is_sound` says if all of its groups are allowed.
 spec fn agrees(findings: [Finding], is_sound: Bool, zones: [Zone]) -> Bool {
   unknown = findings.count(finding => finding is :unknown)
-  unsound = findings.count(finding => finding is :group(_, group) and not is_allowed(group, zones))
+  unsound =
+    findings.count(finding => finding is :pool(_, pool) and not is_pool_allowed(pool, zones))
   unknown == 0 and is_sound == (unsound == 0)
 }
 

@@ -37,7 +37,7 @@ type Packed { words: List<u32> }
 
 Packed is Config {
   fn collect_groups(self, path: Str, edit found: List<Field>) {
-    for bits in @words { found.push(Field { path, group: Group { bits } }) }
+    for bits in @words { found.push(Field { path, pool: Group { bits }.to_pool() }) }
   }
 }
 
@@ -45,7 +45,7 @@ data Station { wide: Wide?, output: Output, sender: Sender?, packed: Packed? }
 
 fn start(station: Station, zones: [Zone]) {
   claim if succeeds {
-    every field in groupscope.find_groups(station) { groupscope.is_allowed(field.group, zones) }
+    every field in groupscope.find_groups(station) { groupscope.is_pool_allowed(field.pool, zones) }
   }
 
   groupscope.check_config(station, zones)

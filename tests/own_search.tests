@@ -1,5 +1,5 @@
 // Types whose `collect_groups` a user wrote.
-import groupscope { Config, Field, Group, Refused, check_config, find_groups }
+import groupscope { Config, Field, Group, Pool, Refused, check_config, find_groups }
 
 const stray = Group(239, 9, 0, 1)
 
@@ -8,7 +8,7 @@ type Packed { words: List<u32> }
 
 Packed is Config {
   fn collect_groups(self, path: Str, edit found: List<Field>) {
-    found = @words.map(bits => Field { path, group: Group { bits } })
+    found = @words.map(bits => Field { path, pool: Group { bits }.to_pool() })
   }
 }
 
@@ -16,7 +16,7 @@ data Station { discovery: Group, packed: Packed }
 
 test "a search that replaces its list doesn't hide the field before it" {
   station = Station { discovery: stray, packed: Packed { words: [Group(224, 0, 0, 251).bits] } }
-  refused = Refused { problems: [:no_zone(Field { path: "discovery", group: stray })] }
+  refused = Refused { problems: [:no_zone(Field { path: "discovery", pool: stray.to_pool() })] }
   expect check_config(station, []) fails refused
 }
 
@@ -28,12 +28,12 @@ Route is Shown {
   fn text(self) -> Text { "route" }
 }
 
-fn groups_in(config: any Config) -> List<Group> { find_groups(config).map(field => field.group) }
+fn groups_in(config: any Config) -> List<Pool> { find_groups(config).map(field => field.pool) }
 
-fn listed_by_hand(routes: [Route]) -> List<Group> {
+fn listed_by_hand(routes: [Route]) -> List<Pool> {
   routes.flat_map(route => match route {
-    :plain(group) => [group].list()
-    :packed(packed) => packed.words.map(bits => Group { bits })
+    :plain(group) => [group.to_pool()].list()
+    :packed(packed) => packed.words.map(bits => Group { bits }.to_pool())
   })
 }
 
@@ -72,6 +72,6 @@ data Receiver { channel: Channel }
 test "a table's column is checked once the table has a search of its own" {
   check_config(Receiver { channel: :mdns }, [])
 
-  refused = Refused { problems: [:no_zone(Field { path: "channel.group", group: stray })] }
+  refused = Refused { problems: [:no_zone(Field { path: "channel.group", pool: stray.to_pool() })] }
   expect check_config(Receiver { channel: :sport }, []) fails refused
 }

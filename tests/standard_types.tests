@@ -12,7 +12,10 @@ const second = Group(239, 0, 0, 2)
 data Holder<T> { items: T }
 
 test "each kind of sequence is searched, by position" {
-  expected = [Field { path: "items[0]", group: first }, Field { path: "items[1]", group: second }]
+  expected = [
+    Field { path: "items[0]", pool: first.to_pool() },
+    Field { path: "items[1]", pool: second.to_pool() },
+  ]
   groups = [first, second]
   var queue = Deque<Group>()
   queue.push_back(second)
@@ -31,7 +34,7 @@ fn many_groups() -> List<Group> {
 
 test "a long sequence is searched to its end" {
   groups = many_groups()
-  expected = List.filled_by(1000, n => Field { path: "items[{n}]", group: groups[n] })
+  expected = List.filled_by(1000, n => Field { path: "items[{n}]", pool: groups[n].to_pool() })
 
   // Filling it from the front makes its items wrap around in memory.
   var queue = Deque.of(copy groups[500..])
@@ -45,42 +48,42 @@ test "a large map is searched to its end, each key before its value" {
   groups = many_groups()
   expect find_groups(Holder { items: Map.of(groups, key => (key, first)) })
     == groups.flat_map(key => [
-      Field { path: "items.keys[{key}]", group: key },
-      Field { path: "items[{key}]", group: first },
+      Field { path: "items.keys[{key}]", pool: key.to_pool() },
+      Field { path: "items[{key}]", pool: first.to_pool() },
     ])
 }
 
 test "a map's values are searched, by key" {
   items = Map<Text, List<Group>>.of_pairs([("east", []), ("west", [first, second])])
   expect find_groups(Holder { items }) == [
-    Field { path: "items[west][0]", group: first },
-    Field { path: "items[west][1]", group: second },
+    Field { path: "items[west][0]", pool: first.to_pool() },
+    Field { path: "items[west][1]", pool: second.to_pool() },
   ]
 }
 
 test "a map's keys are searched too" {
   expect find_groups(Holder { items: Map.of_pairs([(first, second)]) }) == [
-    Field { path: "items.keys[239.0.0.1]", group: first },
-    Field { path: "items[239.0.0.1]", group: second },
+    Field { path: "items.keys[239.0.0.1]", pool: first.to_pool() },
+    Field { path: "items[239.0.0.1]", pool: second.to_pool() },
   ]
 }
 
 test "a key goes into a path just as it's printed" (name: Text) {
   key = each(name, "{name.repeat(10)} East.1[{"a".repeat(2000)}]\n")
   expect find_groups(Holder { items: Map.of_pairs([(key, first)]) })
-    == [Field { path: "items[{key}]", group: first }]
+    == [Field { path: "items[{key}]", pool: first.to_pool() }]
 }
 
 test "a group is found inside a key that has several parts" {
   expect find_groups(Holder { items: Map.of_pairs([((first, 5004), true)]) })
-    == [Field { path: "items.keys[(239.0.0.1, 5004)].0", group: first }]
+    == [Field { path: "items.keys[(239.0.0.1, 5004)].0", pool: first.to_pool() }]
 }
 
 data Borrower { holder: read Holder<Group> }
 
 test "a borrowed section is searched" {
   holder = Holder { items: first }
-  expect find_groups(Borrower { holder }) == [Field { path: "holder.items", group: first }]
+  expect find_groups(Borrower { holder }) == [Field { path: "holder.items", pool: first.to_pool() }]
 }
 
 type Usd = Decimal(2)
@@ -107,7 +110,7 @@ data Ordinary {
 // Most of this test is that it compiles.
 test "a configuration can hold the usual types beside its groups" {
   config = Holder<(Ordinary?, Group)> { items: (none, first) }
-  expect find_groups(config) == [Field { path: "items.1", group: first }]
+  expect find_groups(config) == [Field { path: "items.1", pool: first.to_pool() }]
 }
 
 // Secret has no line, since a package has to be trusted before it can import `settings`.
@@ -116,7 +119,8 @@ data Sender { key: settings.Secret?, group: Group }
 Sender is Config { skip key }
 
 test "a configuration with a secret skips it" {
-  expect find_groups(Sender { key: none, group: first }) == [Field { path: "group", group: first }]
+  expect find_groups(Sender { key: none, group: first })
+    == [Field { path: "group", pool: first.to_pool() }]
 }
 
 type Routes = distinct addr.Table<Group>
@@ -131,5 +135,5 @@ test "a user can say how to search another package's container" {
   var table = addr.Table<Group>.new()
   _ = table.put(addr.parse_net("10.0.0.0/8") else panic("that's a network"), first)
   expect find_groups(Holder { items: Routes(table) })
-    == [Field { path: "items[10.0.0.0/8]", group: first }]
+    == [Field { path: "items[10.0.0.0/8]", pool: first.to_pool() }]
 }

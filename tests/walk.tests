@@ -23,10 +23,10 @@ fn station() -> Station {
 
 test "groups are found through sections, lists and optionals, and text is left alone" {
   expect find_groups(station()) == [
-    Field { path: "discovery", group: Group(224, 0, 0, 251) },
-    Field { path: "video.feeds[0].group", group: Group(239, 1, 0, 1) },
-    Field { path: "video.feeds[1].group", group: Group(239, 1, 0, 2) },
-    Field { path: "video.feeds[1].backup", group: Group(239, 1, 200, 2) },
+    Field { path: "discovery", pool: Group(224, 0, 0, 251).to_pool() },
+    Field { path: "video.feeds[0].group", pool: Group(239, 1, 0, 1).to_pool() },
+    Field { path: "video.feeds[1].group", pool: Group(239, 1, 0, 2).to_pool() },
+    Field { path: "video.feeds[1].backup", pool: Group(239, 1, 200, 2).to_pool() },
   ]
 }
 
@@ -41,7 +41,7 @@ fn campus(filter: Prefix) -> Zone {
 test "a configuration is refused for a leak deep inside it" {
   check_config(station(), [campus(Prefix(Group(239, 1, 0, 0), 16))])
 
-  field = Field { path: "video.feeds[1].backup", group: Group(239, 1, 200, 2) }
+  field = Field { path: "video.feeds[1].backup", pool: Group(239, 1, 200, 2).to_pool() }
   refused = Refused { problems: [:leak(Leak { field, zone: "campus", boundary: "wan" })] }
   expect check_config(station(), [campus(Prefix(Group(239, 1, 0, 0), 17))]) fails refused
 }
@@ -116,15 +116,18 @@ data Section {
 
 fn listed_by_hand(section: Section, path: Str) -> List<Field> {
   var fields = List<Field>()
-  if section.group is some(own) { fields.push(Field { path: "{path}group", group: own }) }
+  if section.group is some(own) {
+    fields.push(Field { path: "{path}group", pool: own.to_pool() })
+  }
+
   match section.output {
     :off => {}
-    :single(to) => fields.push(Field { path: "{path}output.single", group: to })
-    :named(to) => fields.push(Field { path: "{path}output.named.to", group: to })
-    :weighted(_, to) => fields.push(Field { path: "{path}output.weighted.to", group: to })
+    :single(to) => fields.push(Field { path: "{path}output.single", pool: to.to_pool() })
+    :named(to) => fields.push(Field { path: "{path}output.named.to", pool: to.to_pool() })
+    :weighted(_, to) => fields.push(Field { path: "{path}output.weighted.to", pool: to.to_pool() })
     :pair(first, second) => {
-      fields.push(Field { path: "{path}output.pair.0", group: first })
-      fields.push(Field { path: "{path}output.pair.1", group: second })
+      fields.push(Field { path: "{path}output.pair.0", pool: first.to_pool() })
+      fields.push(Field { path: "{path}output.pair.1", pool: second.to_pool() })
     }
   }
 
@@ -133,11 +136,11 @@ fn listed_by_hand(section: Section, path: Str) -> List<Field> {
   }
 
   for index, spare in section.spares {
-    fields.push(Field { path: "{path}spares[{index}]", group: spare })
+    fields.push(Field { path: "{path}spares[{index}]", pool: spare.to_pool() })
   }
 
   for index, member in section.joined.keys() {
-    fields.push(Field { path: "{path}joined[{index}]", group: member })
+    fields.push(Field { path: "{path}joined[{index}]", pool: member.to_pool() })
   }
 
   for index in 0..section.queue.size {
@@ -145,7 +148,7 @@ fn listed_by_hand(section: Section, path: Str) -> List<Field> {
   }
 
   for entry in section.relays.entry_list() {
-    fields.push(Field { path: "{path}relays.keys[{entry.key}]", group: entry.key })
+    fields.push(Field { path: "{path}relays.keys[{entry.key}]", pool: entry.key.to_pool() })
     fields.append(listed_by_hand(entry.value, "{path}relays[{entry.key}]."))
   }
 
@@ -174,7 +177,7 @@ test "a leak is found and named a thousand levels down" {
     path = "list[0].queue[0].map[east].hop.next.{path}"
   }
 
-  leak = Leak { field: Field { path, group }, zone: "campus", boundary: "wan" }
+  leak = Leak { field: Field { path, pool: group.to_pool() }, zone: "campus", boundary: "wan" }
   refused = Refused { problems: [:leak(leak)] }
   expect check_config(link, [campus(Prefix(Group(239, 2, 0, 0), 16))]) fails refused
 }
