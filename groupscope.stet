@@ -13,8 +13,8 @@ import system
 import time
 import type_parts { Array, Optional, Read, Slice }
 
-// Finds every Group in a configuration, and refuses it unless each scoped one has a zone, and is
-// filtered at every boundary of each zone that owns it.
+// Finds every Group and Pool in a configuration, and refuses it unless each of their scoped
+// addresses has a zone, and is filtered at every boundary of each zone that owns it.
 pub fn check_config(config: any Config, zones: [Zone]) fails Refused {
   spec fields = find_groups(config)
 

@@ -1,15 +1,17 @@
-// Finds the Groups in a value of any type.
+// Finds the Groups and Pools in a value of any type.
 
 part of groupscope
 
-// A type that can be searched for Groups. Records, variants and tuples meet it if their parts do.
+// A type that can be searched for Groups and Pools. Records, variants and tuples meet it if their
+// parts do.
 //
 // There's no block for `every other type`, on purpose. It would take a type whose fields it can't
 // see to hold no group, and a leak would pass unnoticed.
 pub trait Config reads {
   else "If it's yours and has private fields, write `T is Config \{ may read }` in its module. If it holds no group, the record that has it can leave it out, by `is Config \{ skip field }`."
 
-  // Adds each Group in this value to `found`. `path` is where the value is in the configuration.
+  // Adds each Group and Pool in this value to `found`. `path` is where the value is in the
+  // configuration.
   collect_groups(self, path: Str, edit found: List<Field>) uses nothing {
     claim adds_exactly(old found, found, @groups_at(path))
   }
@@ -19,7 +21,8 @@ pub trait Config reads {
   spec groups_at(self, _path: [u8]) -> [Finding] { [:unknown] }
 }
 
-// Lists a configuration's groups, scoped or not, in the order that its fields are declared.
+// Lists a configuration's groups and pools, scoped or not, in the order that its fields are
+// declared.
 pub fn find_groups(config: any Config) -> List<Field> {
   claim adds_exactly([], result, config.groups_at(""))
 
@@ -47,6 +50,15 @@ pub Group is Config {
   spec fn groups_at(self, path: [u8]) -> [Finding] {
     [:pool(path, Pool { first: self, last: self })]
   }
+}
+
+// Without this, a Pool would be searched as a record, and only its two ends would be checked.
+pub Pool is Config {
+  fn collect_groups(self, path: Str, edit found: List<Field>) {
+    found.push(Field { path, pool: self })
+  }
+
+  spec fn groups_at(self, path: [u8]) -> [Finding] { [:pool(path, self)] }
 }
 
 // Marks a type that holds no group address, so that the search stops there.

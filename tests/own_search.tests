@@ -75,3 +75,18 @@ test "a table's column is checked once the table has a search of its own" {
   refused = Refused { problems: [:no_zone(Field { path: "channel.group", pool: stray.to_pool() })] }
   expect check_config(Receiver { channel: :sport }, []) fails refused
 }
+
+// It holds a pool, though none of its fields is one.
+type Block { start: Group, count: u8 }
+
+Block is Config {
+  fn collect_groups(self, path: Str, edit found: List<Field>) {
+    found.push(Field { path, pool: Pool(@start, Group { bits: @start.bits + @count - 1 }) })
+  }
+}
+
+test "a user's own search can report a pool" {
+  field = Field { path: "[0]", pool: Pool(stray, Group(239, 9, 0, 10)) }
+  refused = Refused { problems: [:no_zone(field)] }
+  expect check_config([Block { start: stray, count: 10 }], []) fails refused
+}

@@ -1,6 +1,6 @@
 // These import the package as a user does, so they see only what a user's types would get.
 import groupscope {
-  Boundary, Config, Field, Group, Leak, Prefix, Refused, Zone, check_config, find_groups,
+  Boundary, Config, Field, Group, Leak, Pool, Prefix, Refused, Zone, check_config, find_groups,
 }
 
 const group = Group(239, 1, 2, 3)
@@ -105,6 +105,7 @@ test "a configuration's own zones aren't taken for groups" {
 
 data Section {
   group: Group?,
+  pool: Pool?,
   output: Output,
   sections: List<Section>,
   spares: [Group; 3],
@@ -120,6 +121,7 @@ fn listed_by_hand(section: Section, path: Str) -> List<Field> {
     fields.push(Field { path: "{path}group", pool: own.to_pool() })
   }
 
+  if section.pool is some(pool) { fields.push(Field { path: "{path}pool", pool }) }
   match section.output {
     :off => {}
     :single(to) => fields.push(Field { path: "{path}output.single", pool: to.to_pool() })
@@ -180,4 +182,35 @@ test "a leak is found and named a thousand levels down" {
   leak = Leak { field: Field { path, pool: group.to_pool() }, zone: "campus", boundary: "wan" }
   refused = Refused { problems: [:leak(leak)] }
   expect check_config(link, [campus(Prefix(Group(239, 2, 0, 0), 16))]) fails refused
+}
+
+type Choice<T> = neither | one(T) | named(to: T)
+
+data Everywhere<T: Key + Owned> {
+  plain: T,
+  optional: T?,
+  choices: [Choice<T>; 2],
+  wrapped: (Box<T>, Frozen<T>),
+  queue: Deque<T>,
+  members: Set<T>,
+  keyed: Map<T, List<T>>,
+}
+
+fn everywhere<T: Key + Copy + Owned>(value: T) -> Everywhere<T> {
+  Everywhere {
+    plain: value,
+    optional: some(value),
+    choices: [:one(value), :named(value)],
+    wrapped: (Box.of(value), Frozen.of(value)),
+    queue: Deque.of([value]),
+    members: Set.of([value]),
+    keyed: Map.of_pairs([(value, [value].list())]),
+  }
+}
+
+test "a pool is found whole wherever a group would be, by the same path" (pool: Pool) {
+  expected =
+    paths(everywhere(group)).map(path => Field { path: path.replace("{group}", "{pool}"), pool })
+  expect expected.size == 10
+  expect find_groups(everywhere(pool)) == expected
 }

@@ -1,0 +1,122 @@
+// The cases from the ticket for pools. Where a single group's path is a plain word, it has no
+// quotes here, as NOTES.md explains.
+import groupscope {
+  Boundary, Config, Group, Pool, Prefix, Zone, check_config, check_fields, find_groups,
+}
+
+fn pool(text: Str) -> Pool { Pool.parse(text) else panic("{text} isn't a pool") }
+
+fn prefix(text: Str) -> Prefix { Prefix.parse(text) else panic("{text} isn't a prefix") }
+
+fn boundary(name: Str, filters: [Str]) -> Boundary {
+  Boundary { name, filters: filters.map(text => prefix(text)) }
+}
+
+fn zone(name: Str, owned: Str, take boundaries: List<Boundary>) -> Zone {
+  Zone { name, prefix: prefix(owned), boundaries }
+}
+
+fn campus() -> Zone {
+  zone("campus", "239.1.0.0/16", [
+    boundary("wan0", ["239.0.0.0/8"]),
+    boundary("lab1", ["239.1.0.0/17"]),
+  ])
+}
+
+fn refusal(config: any Config, zones: [Zone]) -> List<Text> {
+  check_config(config, zones) catch refused { return refused.problems.map(problem => "{problem}") }
+  []
+}
+
+data Service { video: Pool }
+
+fn video(text: Str) -> Service { Service { video: pool(text) } }
+
+test "only the part of a pool that's past the filter leaks" {
+  check_config(video("239.1.0.0/17"), [campus()])
+  expect refusal(video("239.1.0.0/16"), [campus()]) == [
+    `field "video": groups 239.1.128.0-239.1.255.255 leak out of zone campus through boundary lab1`,
+  ]
+  expect refusal(video("239.1.127.250-239.1.128.0"), [campus()])
+    == [`field video: group 239.1.128.0 leaks out of zone campus through boundary lab1`]
+}
+
+fn studio(filters: [Str]) -> Zone { zone("studio", "239.2.0.0/24", [boundary("up", filters)]) }
+
+test "filters can cover a pool between them, overlapping and in any order" {
+  service = video("239.2.0.10-239.2.0.200")
+  check_config(service, [
+    studio(["239.2.0.128/25", "239.2.0.0/26", "239.2.0.64/26", "239.2.0.16/28"]),
+  ])
+  expect refusal(service, [studio(["239.2.0.100", "239.2.0.64/27"])]) == [
+    `field "video": groups 239.2.0.10-239.2.0.63 leak out of zone studio through boundary up`,
+    `field "video": groups 239.2.0.96-239.2.0.99 leak out of zone studio through boundary up`,
+    `field "video": groups 239.2.0.101-239.2.0.200 leak out of zone studio through boundary up`,
+  ]
+}
+
+test "a pool's addresses outside the scoped block are never blamed" {
+  check_config(video(each("232.0.0.0/8", "240.0.0.0-255.255.255.255")), [])
+  expect refusal(video(each("238.255.255.0-240.0.0.5", "0.0.0.0/0")), [])
+    == [`field "video": groups 239.0.0.0-239.255.255.255 are scoped, but no zone owns them`]
+  expect refusal(video("224.0.0.0/4"), [zone("all", "0.0.0.0/0", [boundary("isp", [])])])
+    == [`field "video": groups 239.0.0.0-239.255.255.255 leak out of zone all through boundary isp`]
+}
+
+test "a pool can span several zones" {
+  check_config(video("239.3.0.0/23"), [
+    zone("b", "239.3.1.0/24", []),
+    zone("a", "239.3.0.0/24", []),
+  ])
+
+  zones = [
+    zone("b", "239.3.1.0/24", [boundary("x", [])]),
+    zone("a", "239.3.0.0/24", [boundary("y", [])]),
+  ]
+  expect refusal(video("239.2.255.254-239.3.2.0"), zones) == [
+    `field "video": groups 239.2.255.254-239.2.255.255 are scoped, but no zone owns them`,
+    `field video: group 239.3.2.0 is scoped, but no zone owns it`,
+    `field "video": groups 239.3.1.0-239.3.1.255 leak out of zone b through boundary x`,
+    `field "video": groups 239.3.0.0-239.3.0.255 leak out of zone a through boundary y`,
+  ]
+}
+
+test "every zone that owns part of a pool is checked" {
+  org = zone("org", "239.0.0.0/8", [boundary("isp", ["239.1.0.0/17"])])
+  expect refusal(video("239.1.127.0-239.2.0.9"), [campus(), org]) == [
+    `field "video": groups 239.1.128.0-239.1.255.255 leak out of zone campus through boundary lab1`,
+    `field "video": groups 239.1.128.0-239.2.0.9 leak out of zone org through boundary isp`,
+  ]
+}
+
+data Mixed { control: Group, sites: Map<Text, List<Pool>>, note: Prefix, backup: Group }
+
+test "pools are listed whole among the groups, and the list is checked as the configuration is" {
+  east = ["239.1.0.0/24", "239.1.200.0/24", "239.1.201.0/24"].map(text => pool(text))
+  config = Mixed {
+    control: Group(239, 9, 0, 1),
+    sites: Map.of_pairs([("east", east)]),
+    note: prefix("239.7.0.0/16"),
+    backup: Group(239, 1, 200, 2),
+  }
+
+  fields = find_groups(config)
+  expect fields.map(field => "{field.path} {field.pool}") == [
+    "control 239.9.0.1",
+    "sites[east][0] 239.1.0.0-239.1.0.255",
+    "sites[east][1] 239.1.200.0-239.1.200.255",
+    "sites[east][2] 239.1.201.0-239.1.201.255",
+    "backup 239.1.200.2",
+  ]
+
+  expected: List<Text> = [
+    `field control: group 239.9.0.1 is scoped, but no zone owns it`,
+    `field "sites[east][1]": groups 239.1.200.0-239.1.200.255 leak out of zone campus through boundary lab1`,
+    `field "sites[east][2]": groups 239.1.201.0-239.1.201.255 leak out of zone campus through boundary lab1`,
+    `field backup: group 239.1.200.2 leaks out of zone campus through boundary lab1`,
+  ]
+
+  expect refusal(config, [campus()]) == expected
+  expect check_fields(fields, [campus()]) fails groupscope.Refused { problems }
+    and problems.map(problem => "{problem}") == expected
+}
