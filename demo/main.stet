@@ -1,10 +1,10 @@
 // Checks a TV station's configuration against the network's zones. Both are JSON files.
 
-import groupscope { Group, Zone }
+import groupscope { Group, Pool, Zone }
 import io
 import json { Json }
 
-data Station is Json { discovery: Group, channels: List<Channel> }
+data Station is Json { discovery: Group, channels: List<Channel>, pools: List<Pool> = [] }
 data Channel { name: Text, group: Group, port: u16, backup: Group? = none }
 
 data Network is Json { zones: List<Zone> }

@@ -58,3 +58,26 @@ test "a filter with bits set past its length isn't read as a wider one" {
     network.utf8_lossy().replace("239.1.0.0/17", "239.1.0.0/8")
   ) fails json.Error { path: "zones[0].boundaries[1].filters[0]", .. }
 }
+
+fn with_pools(pools: Str) -> Text {
+  `{"pools":` + pools + `,"discovery":"239.9.0.1","channels":[]}`
+}
+
+test "a station's pools are checked after its groups" with scenarios {
+  stdout = """
+    field discovery: group 239.9.0.1 is scoped, but no zone owns it
+    field "pools[1]": groups 239.1.128.0-239.1.255.255 leak out of zone campus through boundary lab1
+    field "pools[2]": group 239.9.0.2 is scoped, but no zone owns it
+
+    """
+  pools = `["239.1.0.10-239.1.0.200", "239.1.0.0/16", "239.9.0.2"]`
+  run_demo(with_pools(pools), network.utf8_lossy(), outcome => {
+    expect outcome == CommandResult { exit_code: 1, stdout }
+  })
+}
+
+test "a bad pool is reported with its field" {
+  expect json.decode_strict<Station>(
+    with_pools(`["239.1.0.7", "239.1.0.9-239.1.0.8"]`)
+  ) fails json.Error { path: "pools[1]", .. }
+}
