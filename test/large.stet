@@ -1,10 +1,12 @@
-// Checks 65,536 groups against 256 zones, each of which has 16 boundaries with 16 filters.
+// Checks 65,536 groups, and then 100 pools of 16 million each, against 256 zones. Each zone has 16
+// boundaries with 16 filters.
 
-import groupscope { Boundary, Group, Prefix, Zone }
+import groupscope { Boundary, Config, Group, Pool, Prefix, Zone }
 
 data Feed { name: Text, group: Group }
 data Site { feeds: List<Feed> }
 data Fleet { sites: List<Site> }
+data Pooled { pools: List<Pool> }
 
 // Site n uses 239.n.0.0/16. The filter that stops it comes last, which is the slowest case.
 fn zone_of(site: u8) -> Zone {
@@ -20,18 +22,26 @@ fn site_of(site: u8) -> Site {
   }
 }
 
-fn problems(fleet: Fleet, zones: [Zone]) -> List<Text> {
-  groupscope.check_config(fleet, zones) catch refused {
+fn problems(config: any Config, zones: [Zone]) -> List<Text> {
+  groupscope.check_config(config, zones) catch refused {
     return refused.problems.map(problem => "{problem}")
   }
 
   []
 }
 
+fn check_pools(zones: [Zone], expected: [Text]) {
+  pooled = Pooled { pools: List.filled(100, Prefix(Group(239, 0, 0, 0), 8).to_pool()) }
+  start = Clock.monotonic()
+  if problems(pooled, zones) != expected { panic("the pools got the wrong answer") }
+  if Clock.monotonic() - start > 10s { panic("the pools took over 10 seconds") }
+}
+
 fn main() {
   fleet = Fleet { sites: List.filled_by(256, n => site_of(u8(n))) }
   var zones = List.filled_by(256, n => zone_of(u8(n)))
   if not problems(fleet, zones).is_empty() { panic("a sealed network was refused") }
+  check_pools(zones, [])
 
   zones[255].boundaries[15].filters.clear()
   expected = List.filled_by(256, n => {
@@ -42,4 +52,7 @@ fn main() {
   if problems(fleet, zones) != expected {
     panic("the one open boundary wasn't reported for each of its groups")
   }
+
+  leak = "groups 239.255.0.0-239.255.255.255 leak out of zone site255 through boundary eth15"
+  check_pools(zones, List.filled_by(100, n => "field \"pools[{n}]\": {leak}"))
 }
