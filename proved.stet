@@ -4,8 +4,8 @@
 part proofs/sections
 
 import ./groupscope {
-  Config, Field, Finding, Group, Prefix, Refused, Zone, bracketed, check_config, dotted, in_deque,
-  in_items, in_map, in_set, indexed, is_allowed, is_pool_allowed, key_text,
+  Config, Field, Finding, Group, Pool, Prefix, Refused, Zone, bracketed, check_config, dotted,
+  in_deque, in_items, in_map, in_set, indexed, is_allowed, is_pool_allowed, key_text,
 }
 
 pub type Output =
@@ -24,6 +24,7 @@ pub data Switch { ports: List<Text> }
 pub data Fixed {
   group: Group,
   backup: Group?,
+  pool: Pool,
   output: Output,
   control: Control,
   scoped: Scoped,
@@ -32,7 +33,12 @@ pub data Fixed {
   others: (Text, Prefix, Price, PortId),
 }
 
-pub data Listed { spares: [Group; 3], joined: Set<Group>, rates: Map<Group, Int> }
+pub data Listed {
+  spares: [Group; 3],
+  joined: Set<Group>,
+  rates: Map<Group, Int>,
+  pools: List<Pool>,
+}
 
 pub data Section {
   fixed: Fixed,
@@ -96,6 +102,7 @@ spec fn is_fixed_sealed(fixed: Fixed, zones: [Zone]) -> Bool {
 
   is_allowed(fixed.group, zones)
     and (if fixed.backup is some(group) { is_allowed(group, zones) })
+    and is_pool_allowed(fixed.pool, zones)
     and is_allowed(fixed.control.value, zones)
     and is_allowed(fixed.scoped, zones)
     and is_allowed(fixed.frozen.value, zones)
@@ -113,4 +120,5 @@ spec fn is_listed_sealed(listed: Listed, zones: [Zone]) -> Bool {
   (every group in listed.spares { is_allowed(group, zones) })
     and (every group in listed.joined { is_allowed(group, zones) })
     and (every group, _ in listed.rates { is_allowed(group, zones) })
+    and (every pool in listed.pools { is_pool_allowed(pool, zones) })
 }

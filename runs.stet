@@ -17,11 +17,35 @@ fn Pool.runs_outside(self, prefixes: [Prefix]) -> List<Pool> {
   claim are_runs(result, group => is_in(group, self) and not matches_any(group, prefixes))
 
   var covers = prefixes.filter_map(prefix => @overlap(prefix.to_pool()))
+  prove every cover in covers { is_in(cover.first, self) and is_in(cover.last, self) }
+  prove every group: Group {
+    is_in_any(group, covers) == (is_in(group, self) and matches_any(group, prefixes))
+  }
+
+  spec unsorted = covers
   covers.sort_by_int(cover => cover.first.bits)
+  prove every cover in covers { is_in(cover.first, self) and is_in(cover.last, self) }
+  prove every group: Group { is_in_any(group, covers) == is_in_any(group, unsorted) }
+  @gaps(covers)
+}
+
+// The runs of this pool that lie before, between and after some parts of it, which may overlap.
+fn Pool.gaps(self, covers: [Pool]) -> List<Pool> {
+  proved require covers.sorted((a, b) => a.first.bits < b.first.bits)
+  proved require every cover in covers { is_in(cover.first, self) and is_in(cover.last, self) }
+
+  claim are_runs(result, group => is_in(group, self) and not is_in_any(group, covers))
 
   // `next` is the lowest address that's still undecided. It's an Int, since it can pass the last.
   var runs = List<Pool>(), next = Int(@first.bits)
-  for cover in covers {
+  for at, cover in covers {
+    invariant @first.bits <= next <= @last.bits + 1
+    invariant every done in 0..at { covers[done].last.bits < next }
+    invariant are_apart(runs), every run in runs { run.last.bits + 1 < next }
+    invariant every group: Group {
+      is_in_any(group, runs) == (@first.bits <= group.bits < next and not is_in_any(group, covers))
+    }
+
     if next < cover.first.bits { runs.push(span(u32(next), cover.first.bits - 1)) }
     next = max(next, Int(cover.last.bits) + 1)
   }
@@ -42,19 +66,26 @@ spec fn matches_any(group: Group, prefixes: [Prefix]) -> Bool {
   any prefix in prefixes { has_prefix(group, prefix) }
 }
 
-// Whether the runs have just the wanted addresses, and come lowest first. There's a gap after each,
-// so no address is in two of them, and none could be longer.
+spec fn is_in_any(group: Group, pools: [Pool]) -> Bool {
+  any pool in pools { is_in(group, pool) }
+}
+
+// Whether the runs come lowest first, with a gap after each. Then no address is in two of them, and
+// no two could be joined.
+spec fn are_apart(runs: [Pool]) -> Bool {
+  every later in 0..runs.size {
+    every earlier in 0..later { runs[earlier].last.bits + 1 < runs[later].first.bits }
+  }
+}
+
 spec fn are_runs(runs: [Pool], is_wanted: fn(Group) -> Bool) -> Bool {
-  (every group: Group {
-    is_wanted(group) == any run in runs { is_in(group, run) }
-  })
-    and every later in 0..runs.size {
-      every earlier in 0..later { runs[earlier].last.bits + 1 < runs[later].first.bits }
-    }
+  are_apart(runs) and every group: Group { is_in_any(group, runs) == is_wanted(group) }
 }
 
 // The runs of the wanted addresses, found by looking at every address that there is.
 spec fn runs_where(is_wanted: fn(Group) -> Bool) -> [Pool] {
+  opaque
+
   claim are_runs(result, is_wanted)
 
   runs_below(0x1_0000_0000, is_wanted)
@@ -62,6 +93,12 @@ spec fn runs_where(is_wanted: fn(Group) -> Bool) -> [Pool] {
 
 spec fn runs_below(end: Int, is_wanted: fn(Group) -> Bool) -> [Pool] {
   require end <= 0x1_0000_0000
+
+  claim every run in result { run.last.bits < end }
+  claim are_apart(result)
+  claim every group: Group {
+    is_in_any(group, result) == (group.bits < end and is_wanted(group))
+  }
 
   if end <= 0 { return [] }
   runs = runs_below(end - 1, is_wanted)

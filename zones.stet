@@ -76,9 +76,21 @@ fn problems_of(field: Field, zones: [Zone]) -> List<Problem> {
   claim reports_all(result, field, zones)
   claim result == field_report(field, zones)
 
-  if field.pool.first != field.pool.last { return pool_problems(field, zones) }
+  proof report_is_exact(field, zones)
+  if field.pool.first == field.pool.last {
+    group_problems(field, zones)
+  } else {
+    pool_problems(field, zones)
+  }
+}
 
-  // `pool_problems` would give a lone group the same answer, but takes up to five times as long.
+// `pool_problems` would give a lone group the same answer, but takes up to five times as long.
+fn group_problems(field: Field, zones: [Zone]) -> List<Problem> {
+  proved require field.pool.first == field.pool.last
+
+  claim result == field_report(field, zones)
+
+  proof lone_stray(field, zones)
   group = field.pool.first
   if not group.is_admin_scoped() { return [] }
   if not zones.any(zone => zone.owns(group)) { return [:no_zone(field)] }
@@ -86,12 +98,13 @@ fn problems_of(field: Field, zones: [Zone]) -> List<Problem> {
 }
 
 fn Zone.leaks_of(self, field: Field) -> List<Problem> {
-  claim if field.pool.first == field.pool.last
-      and starts_with_239(field.pool.first)
-      and has_prefix(field.pool.first, @prefix) {
+  spec group = field.pool.first
+
+  claim if group == field.pool.last and starts_with_239(group) and has_prefix(group, @prefix) {
     result == zone_report(field, self)
   }
 
+  proof lone_leaks(field, self)
   @boundaries.filter_map(boundary => {
     if boundary.stops(field.pool.first) { return none }
     Problem.leak(Leak { field, zone: @name, boundary: boundary.name })
@@ -105,17 +118,25 @@ fn pool_problems(field: Field, zones: [Zone]) -> List<Problem> {
 
   scoped = field.pool.overlap(scoped_block) else return []
   strays = scoped.runs_outside(zones.map(zone => zone.prefix))
+  proof runs_are_unique(strays, stray_runs(field.pool, zones))
   strays.map(run => Problem.no_zone(Field { path: field.path, pool: run }))
-    + zones.flat_map(zone => {
-      owned = scoped.overlap(zone.prefix.to_pool()) else return []
-      zone.leaking_runs(field.path, owned)
-    })
+    + zones.flat_map(zone => zone.pool_leaks(field))
 }
 
-fn Zone.leaking_runs(self, path: Str, owned: Pool) -> List<Problem> {
-  @boundaries.flat_map(boundary => owned.runs_outside(boundary.filters).map(run => {
-    Problem.leak(Leak { field: Field { path, pool: run }, zone: @name, boundary: boundary.name })
-  }))
+fn Zone.pool_leaks(self, field: Field) -> List<Problem> {
+  claim result == zone_report(field, self)
+
+  owned = field.pool.overlap(@prefix.to_pool()) else return []
+  scoped = owned.overlap(scoped_block) else return []
+  @boundaries.flat_map(boundary => {
+    runs = scoped.runs_outside(boundary.filters)
+    proof runs_are_unique(runs, leak_runs(field.pool, self, boundary))
+    runs.map(run => Problem.leak(Leak {
+      field: Field { path: field.path, pool: run },
+      zone: @name,
+      boundary: boundary.name,
+    }))
+  })
 }
 
 // The claims' definitions, which call none of the code above.
@@ -228,19 +249,49 @@ spec fn field_report(field: Field, zones: [Zone]) -> [Problem] {
 }
 
 spec fn stray_report(field: Field, zones: [Zone]) -> [Problem] {
-  runs = runs_where(group => is_in(group, field.pool) and is_stray(group, zones))
-  runs.map(run => Problem.no_zone(Field { path: field.path, pool: run }))
+  stray_runs(field.pool, zones).map(run => Problem.no_zone(Field { path: field.path, pool: run }))
 }
 
 spec fn zone_report(field: Field, zone: Zone) -> [Problem] {
+  opaque
+
+  claim if every group: Group {
+    not (is_in(group, field.pool) and starts_with_239(group) and has_prefix(group, zone.prefix))
+  } {
+    result.size == 0
+  } by {
+    prove every boundary in zone.boundaries { boundary_report(field, zone, boundary).size == 0 }
+  }
+
   zone.boundaries.flat_map(boundary => boundary_report(field, zone, boundary))
 }
 
 spec fn boundary_report(field: Field, zone: Zone, boundary: Boundary) -> [Problem] {
-  runs = runs_where(group => is_in(group, field.pool) and leaks(group, zone, boundary))
-  runs.map(run => Problem.leak(Leak {
+  leak_runs(field.pool, zone, boundary).map(run => Problem.leak(Leak {
     field: Field { path: field.path, pool: run },
     zone: zone.name,
     boundary: boundary.name,
   }))
+}
+
+spec fn stray_runs(pool: Pool, zones: [Zone]) -> [Pool] {
+  opaque
+
+  claim are_runs(result, group => is_in(group, pool) and is_stray(group, zones))
+  claim if result.size > 0 {
+    is_in(result[0].first, pool) and is_stray(result[0].first, zones)
+  }
+
+  runs_where(group => is_in(group, pool) and is_stray(group, zones))
+}
+
+spec fn leak_runs(pool: Pool, zone: Zone, boundary: Boundary) -> [Pool] {
+  opaque
+
+  claim are_runs(result, group => is_in(group, pool) and leaks(group, zone, boundary))
+  claim if result.size > 0 {
+    is_in(result[0].first, pool) and leaks(result[0].first, zone, boundary)
+  }
+
+  runs_where(group => is_in(group, pool) and leaks(group, zone, boundary))
 }

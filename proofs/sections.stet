@@ -47,6 +47,7 @@ proof fn sees_listed(listed: Listed, path: [u8], zones: [Zone]) {
   sees_groups(listed.spares[..], 3, dotted(path, "spares"), zones)
   sees_set(listed.joined, listed.joined.size, dotted(path, "joined"), zones)
   sees_keys(listed.rates, listed.rates.size, dotted(path, "rates"), zones)
+  sees_pools(listed.pools, listed.pools.size, dotted(path, "pools"), zones)
 }
 
 proof fn sees_borrowed(config: Borrowed, path: [u8], zones: [Zone]) {
@@ -68,6 +69,17 @@ proof fn sees_groups(groups: [Group], count: Int, path: [u8], zones: [Zone]) {
   )
 
   if count > 0 { sees_groups(groups, count - 1, path, zones) }
+}
+
+proof fn sees_pools(pools: [Pool], count: Int, path: [u8], zones: [Zone]) {
+  require 0 <= count <= pools.size
+  claim agrees(
+    in_items(pools, count, path),
+    every at in 0..count { is_pool_allowed(pools[at], zones) },
+    zones,
+  )
+
+  if count > 0 { sees_pools(pools, count - 1, path, zones) }
 }
 
 proof fn sees_set(groups: Set<Group>, count: Int, path: [u8], zones: [Zone]) {
