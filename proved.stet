@@ -5,7 +5,7 @@ part proofs/sections
 
 import ./groupscope {
   Config, Field, Finding, Group, Pool, Prefix, Refused, Zone, bracketed, check_config, dotted,
-  in_deque, in_items, in_map, in_set, indexed, is_allowed, is_pool_allowed, key_text,
+  in_deque, in_items, in_map, in_set, indexed, is_allowed, is_in, is_pool_allowed, key_text,
 }
 
 pub type Output =
@@ -66,6 +66,17 @@ pub fn check_borrowed(config: Borrowed, zones: [Zone]) fails Refused {
 
   proof sees_borrowed(config, "", zones)
   check_config(config, zones)
+}
+
+// A pool is accepted exactly when a list of its addresses is.
+pub fn is_judged_as_listed(pool: Pool, listed: [Group], zones: [Zone]) -> Bool {
+  claim if every group: Group { listed.has(group) == is_in(group, pool) } { result }
+
+  proof sees_groups(listed, listed.size, "", zones)
+  var is_pool_accepted = true, is_list_accepted = true
+  check_config(pool, zones) catch _ { is_pool_accepted = false }
+  check_config(listed, zones) catch _ { is_list_accepted = false }
+  is_pool_accepted == is_list_accepted
 }
 
 // The worst search that a user could write.
