@@ -68,7 +68,6 @@ pub fn Group.to_pool(self) -> Pool {
 // The pool of all the addresses that the prefix matches.
 pub fn Prefix.to_pool(self) -> Pool {
   claim every group: Group { is_in(group, result) == has_prefix(group, self) } by {
-    prove @matches(group) == has_prefix(group, self)
     prove @matches(group) == is_in(group, result) by bits
   }
 

@@ -17,15 +17,7 @@ fn Pool.runs_outside(self, prefixes: [Prefix]) -> List<Pool> {
   claim are_runs(result, group => is_in(group, self) and not matches_any(group, prefixes))
 
   var covers = prefixes.filter_map(prefix => @overlap(prefix.to_pool()))
-  prove every cover in covers { is_in(cover.first, self) and is_in(cover.last, self) }
-  prove every group: Group {
-    is_in_any(group, covers) == (is_in(group, self) and matches_any(group, prefixes))
-  }
-
-  spec unsorted = covers
   covers.sort_by_int(cover => cover.first.bits)
-  prove every cover in covers { is_in(cover.first, self) and is_in(cover.last, self) }
-  prove every group: Group { is_in_any(group, covers) == is_in_any(group, unsorted) }
   @gaps(covers)
 }
 

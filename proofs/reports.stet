@@ -10,24 +10,14 @@ proof fn runs_are_unique(a: [Pool], b: [Pool]) {
 
   claim a == b
 
-  if a.size > 0 { prove is_in_any(a[a.size - 1].last, a) }
-  if b.size > 0 { prove is_in_any(b[b.size - 1].last, b) }
   if a.size > 0 and b.size > 0 {
     last_run_fits(a, b)
     last_run_fits(b, a)
-    prove a[a.size - 1] == b[b.size - 1]
-    prove every group: Group {
-      is_in_any(group, a[..a.size - 1]) == (is_in_any(group, a) and not is_in(group, a[a.size - 1]))
-    }
-
-    prove every group: Group {
-      is_in_any(group, b[..b.size - 1]) == (is_in_any(group, b) and not is_in(group, b[b.size - 1]))
-    }
-
     runs_are_unique(a[..a.size - 1], b[..b.size - 1])
   }
 }
 
+// The last run of `a` ends where that of `b` does, and can't reach back over the gap before it.
 proof fn last_run_fits(a: [Pool], b: [Pool]) {
   require a.size > 0, b.size > 0, are_apart(a), are_apart(b)
   require every group: Group { is_in_any(group, a) == is_in_any(group, b) }
@@ -87,6 +77,8 @@ spec fn as_lone_leak(field: Field, zone: Zone, boundary: Boundary) -> [Problem] 
   [Problem.leak(Leak { field, zone: zone.name, boundary: boundary.name })]
 }
 
+// A report has all that's wrong and nothing else. This is shown for each boundary, then for each
+// zone, and then for the field.
 proof fn report_is_exact(field: Field, zones: [Zone]) {
   spec report = field_report(field, zones)
 
@@ -105,13 +97,6 @@ proof fn blames_an_address(problem: Problem, field: Field, zones: [Zone]) {
   require is_real(problem, field, zones)
 
   claim not is_pool_allowed(field.pool, zones)
-
-  group = match problem {
-    :no_zone(blamed) => blamed.pool.first
-    :leak(leak) => leak.field.pool.first
-  }
-
-  prove is_in(group, field.pool) and not is_allowed(group, zones)
 }
 
 proof fn strays_are_exact(field: Field, zones: [Zone]) {
@@ -121,9 +106,6 @@ proof fn strays_are_exact(field: Field, zones: [Zone]) {
       any problem in stray_report(field, zones) { names_stray(problem, field, group) }
     }
   }
-
-  runs = stray_runs(field.pool, zones)
-  prove every run in runs { is_in_any(run.first, runs) and is_in_any(run.last, runs) }
 }
 
 spec fn is_leak_at(problem: Problem, field: Field, zone: Zone, boundary: Boundary) -> Bool {
@@ -160,14 +142,5 @@ spec fn is_boundary_exact(field: Field, zone: Zone, boundary: Boundary) -> Bool 
 proof fn zone_is_exact(field: Field, zone: Zone) {
   claim is_zone_exact(field, zone)
 
-  prove every boundary in zone.boundaries { is_boundary_exact(field, zone, boundary) } by {
-    boundary_is_exact(field, zone, boundary)
-  }
-}
-
-proof fn boundary_is_exact(field: Field, zone: Zone, boundary: Boundary) {
-  claim is_boundary_exact(field, zone, boundary)
-
-  runs = leak_runs(field.pool, zone, boundary)
-  prove every run in runs { is_in_any(run.first, runs) and is_in_any(run.last, runs) }
+  prove every boundary in zone.boundaries { is_boundary_exact(field, zone, boundary) }
 }
