@@ -21,7 +21,7 @@ parts() {
 }
 
 cat > src/main.stet <<END
-import net/groupscope { Config, Field, Group, Zone }
+import net/groupscope { Config, Field, Group, Pool, Zone }
 
 data Wide { $(parts 25) }
 type Output = off | split($(parts 8)) | both(Output, Output) | queued(Deque<Output>)
@@ -41,7 +41,7 @@ Packed is Config {
   }
 }
 
-data Station { wide: Wide?, output: Output, sender: Sender?, packed: Packed? }
+data Station { wide: Wide?, output: Output, sender: Sender?, packed: Packed?, pools: List<Pool> }
 
 fn start(station: Station, zones: [Zone]) {
   claim if succeeds {
@@ -51,6 +51,6 @@ fn start(station: Station, zones: [Zone]) {
   groupscope.check_config(station, zones)
 }
 
-fn main() { start(Station { wide: none, output: :off, sender: none, packed: none }, []) }
+fn main() { start(Station { wide: none, output: :off, sender: none, packed: none, pools: [] }, []) }
 END
 stet prove
