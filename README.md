@@ -1,16 +1,16 @@
 # groupscope
 
-A Stet package that refuses a configuration whose administratively scoped multicast groups (239.0.0.0/8) would leak out of their zones. It walks any configuration record, finds the fields of type `Group`, and names the field, the group and the boundary of each leak.
+A Stet package that refuses a configuration whose administratively scoped multicast groups (239.0.0.0/8) would leak out of their zones. It walks any configuration record, finds the fields of type `Group` or `Pool`, and names the field, the addresses and the boundary of each leak.
 
 Add it to your program, where DIR is this folder. It needs no permissions.
 
     stet add DIR net/groupscope
 
 ```stet
-import net/groupscope { Boundary, Group, Prefix, Zone }
+import net/groupscope { Boundary, Group, Pool, Prefix, Zone }
 
 data Feed { name: Text, group: Group }
-data Station { discovery: Group, feeds: List<Feed> }
+data Station { discovery: Group, feeds: List<Feed>, video: Pool }
 
 fn main() {
   campus = Zone {
@@ -25,33 +25,53 @@ fn main() {
   station = Station {
     discovery: Group(224, 0, 0, 251),
     feeds: [Feed { name: "sport", group: Group(239, 1, 200, 2) }],
+    video: Pool(Group(239, 1, 100, 0), Group(239, 1, 255, 255)),
   }
 
   groupscope.check_config(station, [campus])
 }
 ```
 
-That fails with:
+That fails with two problems:
 
     field "feeds[0].group": group 239.1.200.2 leaks out of zone campus through boundary lab1
+    field "video": groups 239.1.128.0-239.1.255.255 leak out of zone campus through boundary lab1
 
 A configuration is accepted if each of its scoped groups is owned by some zone, and is filtered at every boundary of every zone that owns it. A boundary filters the groups that match any of its `filters`.
 
+A `Pool` is every address from its `first` to its `last`, and each of them is judged as a group would be. Its problems name runs of consecutive addresses, so a large pool costs no more than a small one that meets the same zones and filters.
+
 | Call | What it does |
 |-|-|
-| `check_config(config, zones)` | Fails with `Refused`, whose `problems` has a `:leak` for each open boundary, and a `:no_zone` for each scoped group that no zone owns. |
-| `find_groups(config)` | Lists every group with its path, and checks nothing. |
+| `check_config(config, zones)` | Fails with `Refused`, whose `problems` has a `:leak` for each run that a boundary lets through, and a `:no_zone` for each scoped run that no zone owns. A problem's `Field` has the `path`, and the run as `pool.first` and `pool.last`. |
+| `find_groups(config)` | Lists every group and pool as a `Field { path, pool }`, and checks nothing. A group is a pool of one address. |
 | `check_fields(fields, zones)` | Checks such a list. |
 | `Group.parse(text)`, `Prefix.parse(text)` | Read `239.1.2.3` and `239.192.0.0/14`, or return none. JSON uses the same text. Only IPv4 is read. |
+| `Pool.parse(text)` | Reads `239.1.0.10-239.1.0.200`, a prefix or a lone address, or returns none. JSON uses the same text. |
 | `Prefix(first, length)` | Makes a prefix in code. It panics if `first` has bits set past the length, so use `parse` for input. |
+| `Pool(first, last)`, `prefix.to_pool()`, `group.to_pool()` | Make a pool in code. The first panics if `last` is below `first`, so use `parse` for input. |
 
 The demo reads a configuration and its zones from JSON files. These two have a leak and a group with no zone:
 
     stet build demo/main.stet -o tmp/demo
     tmp/demo demo/station.json demo/network.json
 
+The station may also have a list of pools, as in `"pools": ["239.1.0.10-239.1.0.200", "239.1.4.0/24"]`.
+
+## If you imported it before it had pools
+A program that just calls `check_config` and prints the refusal needs no change. But `Field` now has a `pool` in place of its `group`, so that no code can take a run for a single address. The compiler points out each place:
+
+| If you have | Write |
+|-|-|
+| `Field { path, group }`, as in your own `collect_groups` | `Field { path, pool: group.to_pool() }` |
+| `field.group`, from a problem or from `find_groups` | `field.pool.first` and `field.pool.last`, which are equal for a group |
+| `is_allowed(field.group, zones)` in a claim | `is_pool_allowed(field.pool, zones)` |
+| `:group(path, group)` in your own `groups_at` | `:pool(path, group.to_pool())` |
+
+It can't point out two other things. If you write a `Field` as JSON, its `group` key is now `pool`. And a pool that you keep as a `Prefix` stays unchecked until you make it a `Pool`, which reads the same text.
+
 ## What a configuration can hold
-**Only a `Group` is checked.** An address that's kept as a `Text` or an `addr.Addr` isn't.
+**Only a `Group` or a `Pool` is checked.** A `Prefix` isn't, and nor is an address that's kept as a `Text` or an `addr.Addr`. What this section says of groups holds for pools too, and your own `collect_groups` can report either.
 
 **Nor is a `Group` in a column of a `table`,** such as `table Channel | group: Group { … }`, until you give the table a `collect_groups`. Stet shows a table to a package as a plain variant with no columns, so there's no error to warn you.
 
@@ -70,20 +90,23 @@ A map's key goes into the path, and so into a refusal and any log of it. So don'
 **The rule**
 - An address is scoped exactly when its top eight bits are 239.
 - A zone owns an address, and a filter stops it, exactly when the prefix matches its leading bits.
-- The groups that were found are accepted exactly when each scoped one has a zone, and is filtered at every boundary of every zone that owns it. So an address outside the block is never the reason for a refusal.
-- A refusal's `problems` has every leak and every scoped group without a zone, among the groups that were found. Each is there once, with the right field, group, zone and boundary, and nothing else is listed. They're in the order of the fields, then the zones, then the boundaries.
+- The groups and pools that were found are accepted exactly when each of their scoped addresses has a zone, and is filtered at every boundary of every zone that owns it. So an address outside the block is never the reason for a refusal.
+- A pool is accepted exactly when a list of its addresses would be.
+- A refusal's `problems` has every address that leaks, once for each boundary that it leaks through, and every scoped one without a zone, among the groups and pools that were found. Each has the right field, zone and boundary, and no sound address is listed.
+- Each run is as long as it can be, within its field, zone and boundary. The problems are in the order of the fields. A field's runs with no zone come first, and then its leaks by zone and boundary, each lowest first.
+- A prefix's pool has exactly the addresses that the prefix matches.
 
 **The search**
-- It finds every group that's stored in a configuration, in order and with its path, and nothing else, however large or deep the configuration is.
-- For a tree of sections that has every kind of holder (proved.stet), a configuration is accepted exactly when all of its groups keep the rule. That claim lists the groups by hand, without the search's own definitions.
+- It finds every group and pool that's stored in a configuration, whole, in order and with its path, and nothing else, however large or deep the configuration is.
+- For a tree of sections that has groups in every kind of holder, and pools in a record and a list (proved.stet), a configuration is accepted exactly when all of their addresses keep the rule. That claim lists them by hand, without the search's own definitions.
 
 **Text**
-- `Group.parse` reads exactly the dotted decimal spelling of an address, and `Prefix.parse` exactly that of a prefix, or a lone address as a /32. Neither panics. Groups and prefixes are printed in the same spelling.
+- `Group.parse` reads exactly the dotted decimal spelling of an address, and `Prefix.parse` exactly that of a prefix, or a lone address as a /32. `Pool.parse` reads exactly a prefix, a lone address, or two addresses joined by `-` of which the second isn't lower. None of them panics. Groups and prefixes are printed in the same spelling, and a pool as `first-last` or as its only address.
 
 ### Where the proofs stop
 - The search of optionals, lists, sets, deques and maps is proved for items of any type, and that of arrays at a few sizes. Stet proves the search of a record, a variant or a wrapper for one type at a time, and here those are the types in proved.stet, the demo and test/large.stet. Your own `stet prove` may repeat it for yours, which takes some seconds if they have hundreds of fields.
-- A `collect_groups` that you write is trusted to find its own value's groups, unless you also give it a `groups_at` and prove that the two agree. Without that, it's proved that the configuration's other groups are all found, with their paths. Their order, and that nothing else is found, are then only tested.
-- A field that you `skip` is taken to hold no group, as are a table's columns and the plain types that standard_types.stet lists.
+- A `collect_groups` that you write is trusted to find its own value's groups and pools, unless you also give it a `groups_at` and prove that the two agree. Without that, it's proved that the configuration's other groups and pools are all found, with their paths. Their order, and that nothing else is found, are then only tested.
+- A field that you `skip` is taken to hold no group or pool, as are a table's columns and the plain types that standard_types.stet lists.
 - A map's key goes into a path as its own type prints it. That the search uses that text is only tested.
 - The proofs are about calls that return. A very deep configuration can run out of stack or memory. Memory grows with the square of the depth, to about 400 MB at 10,000 levels.
 
@@ -91,6 +114,7 @@ A map's key goes into the path, and so into a refusal and any log of it. So don'
 - A type that the search can't see into doesn't compile (test/hidden_groups.sh).
 - A program that adds the package still passes `stet prove`, with wide types, types that hold themselves and a search of its own (test/importer.sh).
 - The wording of a refusal, that a log gets all of its problems, and the demo are only tested.
-- `Prefix(first, length)` checks at run time that no bit is set past the length.
+- `Prefix(first, length)` checks at run time that no bit is set past the length, and `Pool(first, last)` that `last` isn't below `first`.
+- That a check's time doesn't grow with a pool's size is only tested (test/large.stet), and its memory was only measured by hand.
 
-Each scoped group is compared with every zone. test/large.stet checks 65,536 groups against 256 zones twice, in about a quarter of a second.
+Each scoped group or pool is compared with every zone. test/large.stet checks 65,536 groups, and then 100 pools of the whole scoped block, against 256 zones. It does each twice, in about a quarter of a second altogether.
