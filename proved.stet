@@ -4,8 +4,8 @@
 part proofs/sections
 
 import ./groupscope {
-  Config, Field, Finding, Group, Pool, Prefix, Refused, Zone, bracketed, check_config, dotted,
-  in_deque, in_items, in_map, in_set, indexed, is_allowed, is_in, is_pool_allowed, key_text,
+  Config, Field, Finding, Group, Pool, Prefix, Refused, Zone, as_findings, bracketed, check_config,
+  dotted, in_deque, in_items, in_map, in_set, indexed, is_allowed, is_in, is_pool_allowed, key_text,
 }
 
 pub type Output =
@@ -54,6 +54,9 @@ pub fn check_section(root: Section, zones: [Zone]) fails Refused {
   claim succeeds == is_sealed(root, zones)
 
   proof walk_sees_all(root, "", zones)
+
+  // This isn't needed, but spares the prover a long search.
+  proof fields_agree(Config.groups_at(root, ""), is_sealed(root, zones), zones)
   check_config(root, zones)
 }
 
@@ -72,11 +75,23 @@ pub fn check_borrowed(config: Borrowed, zones: [Zone]) fails Refused {
 pub fn is_judged_as_listed(pool: Pool, listed: [Group], zones: [Zone]) -> Bool {
   claim if every group: Group { listed.has(group) == is_in(group, pool) } { result }
 
+  proof listed_like_pool(pool, listed, zones)
+  accepts_pool(pool, zones) == accepts_list(listed, zones)
+}
+
+fn accepts_pool(pool: Pool, zones: [Zone]) -> Bool {
+  claim result == is_pool_allowed(pool, zones)
+
+  check_config(pool, zones) catch _ { return false }
+  true
+}
+
+fn accepts_list(listed: [Group], zones: [Zone]) -> Bool {
+  claim result == every group in listed { is_allowed(group, zones) }
+
   proof sees_groups(listed, listed.size, "", zones)
-  var is_pool_accepted = true, is_list_accepted = true
-  check_config(pool, zones) catch _ { is_pool_accepted = false }
-  check_config(listed, zones) catch _ { is_list_accepted = false }
-  is_pool_accepted == is_list_accepted
+  check_config(listed, zones) catch _ { return false }
+  true
 }
 
 // The worst search that a user could write.

@@ -163,10 +163,6 @@ pub spec fn is_allowed(group: Group, zones: [Zone]) -> Bool {
 
 // Whether each of the pool's addresses would be allowed as a group.
 pub spec fn is_pool_allowed(pool: Pool, zones: [Zone]) -> Bool {
-  opaque
-
-  claim if pool.first == pool.last { result == is_allowed(pool.first, zones) }
-
   every group: Group {
     if is_in(group, pool) { is_allowed(group, zones) }
   }

@@ -11,6 +11,22 @@ spec fn agrees(findings: [Finding], is_sound: Bool, zones: [Zone]) -> Bool {
   unknown == 0 and is_sound == (unsound == 0)
 }
 
+proof fn fields_agree(findings: [Finding], is_sound: Bool, zones: [Zone]) {
+  require agrees(findings, is_sound, zones)
+  claim not findings.has(:unknown)
+  claim every fields: List<Field> {
+    if as_findings(fields) == findings {
+      is_sound == every field in fields { is_pool_allowed(field.pool, zones) }
+    }
+  }
+}
+
+proof fn listed_like_pool(pool: Pool, listed: [Group], zones: [Zone]) {
+  claim if every group: Group { listed.has(group) == is_in(group, pool) } {
+    is_pool_allowed(pool, zones) == every group in listed { is_allowed(group, zones) }
+  }
+}
+
 proof fn walk_sees_all(section: Section, path: [u8], zones: [Zone]) {
   claim agrees(Config.groups_at(section, path), is_sealed(section, zones), zones)
 
