@@ -75,7 +75,6 @@ pub fn check_borrowed(config: Borrowed, zones: [Zone]) fails Refused {
 pub fn is_judged_as_listed(pool: Pool, listed: [Group], zones: [Zone]) -> Bool {
   claim if every group: Group { listed.has(group) == is_in(group, pool) } { result }
 
-  proof listed_like_pool(pool, listed, zones)
   accepts_pool(pool, zones) == accepts_list(listed, zones)
 }
 

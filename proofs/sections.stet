@@ -21,12 +21,6 @@ proof fn fields_agree(findings: [Finding], is_sound: Bool, zones: [Zone]) {
   }
 }
 
-proof fn listed_like_pool(pool: Pool, listed: [Group], zones: [Zone]) {
-  claim if every group: Group { listed.has(group) == is_in(group, pool) } {
-    is_pool_allowed(pool, zones) == every group in listed { is_allowed(group, zones) }
-  }
-}
-
 proof fn walk_sees_all(section: Section, path: [u8], zones: [Zone]) {
   claim agrees(Config.groups_at(section, path), is_sealed(section, zones), zones)
 
