@@ -1,7 +1,7 @@
 # Notes
 
 ## Open questions about the spec
-- **Should the problem of a single address always quote its path?** The ticket for pools shows `field "video": group 239.1.128.0 leaks …`, but also says that a group's wording stays as it was, and that a run of one address is worded the same. That wording leaves a plain word unquoted, as in `field video: group …`, so it's kept, and four lines of the ticket's cases 1, 4 and 6 come out without their quotes. A longer run always quotes its path, as the ticket shows. Quoting them all would be more uniform, but would change what's logged for configurations that have no pools.
+- **Is a list of prefixes right for a run that isn't exactly one prefix?** The ticket asks for the narrowest prefix that holds a run, but that can hold sound addresses too, which rules 5 and 7 forbid. For 239.1.127.255-239.1.128.0 it's 239.1.0.0/16, so 2 addresses would be worded as 65,536, and pasting it would cut off groups that were never at fault. So such a run is worded as the fewest prefixes that have exactly its addresses, as in `groups 239.1.127.255/32, 239.1.128.0/32 leak …`. They can all be pasted, but a scoped run can take up to 46. A run that is one prefix, as in each of the ticket's cases, is worded as the ticket says.
 
 ## Rules that must always hold
 1. If my configuration is accepted, each of its scoped groups has a zone, and every boundary of that zone filters it.
@@ -11,6 +11,8 @@
 5. A refusal names the field, the group and the boundary of every leak, and blames nothing that's sound.
 6. A configuration with a pool is accepted exactly when it would be with each of the pool's addresses listed as a group.
 7. A refusal's runs cover every address of a pool that leaks or has no zone, once for each boundary that it leaks through, and no address that's sound.
+8. If I copy what a leak's wording gives into that boundary's filters, that leak is gone.
+9. A path is written the same way whether its problem has one address or many.
 
 ## Other rules
 - A scoped group that no zone owns is refused. That problem has no boundary to name.
@@ -20,7 +22,7 @@
 - A `Group` may be any IPv4 address, and a `Pool` may cover any, even all of them. One that isn't multicast is outside the scoped block, so it's accepted.
 - A boundary's filters only deny. They have no order, and there are no exceptions to them. They may cover a pool between them.
 - Text with a leading zero in a number isn't read, and nor is a prefix with bits set past its length. A lone address is read as a /32.
-- A pool is read as `first-last`, a prefix or a lone address, with no spaces. Its last address is never below its first. It's printed as `first-last`, or as the lone address if it has only one.
+- A pool is read as `first-last`, a prefix or a lone address, with no spaces. Its last address is never below its first. It's printed as `first-last`, or as the lone address if it has only one. That goes for JSON and a map's key too, but not for a problem's wording.
 - A `Prefix` in a configuration isn't checked, so a configuration can carry its own zones.
 - A pool is found wherever a group would be, by the same path, and is listed whole. A group is listed as a pool of one address.
 - Problems come in the order of the fields. A field's runs that have no zone come first, and then its leaks, in the order of the zones and then the boundaries. Within each of those, the lowest run comes first.
@@ -28,4 +30,5 @@
 - Time and memory don't grow with the number of addresses in a pool.
 - The list that a user's `collect_groups` is given has none of the groups from other fields, items or entries.
 - A path has `.name` for a field or a variant's case, `.0` for a part with no name, `[2]` for a position from 0, `[east]` for a map's value and `.keys[239.1.2.3]` for its key. Optionals, wrappers and a case's only unnamed value add nothing.
-- In a problem's wording, a path or a name is cut after 1,000 bytes, and ends in `...`. The `Problem` itself has all of it.
+- A problem's wording gives a run of one address as a group, with no /32. It gives a longer run as the fewest prefixes that have exactly its addresses, lowest first, with `, ` between them. There a single address has its /32. The list is never cut.
+- In a problem's wording, a path or a name is in quotes unless it's a plain word, which is 1 to 63 ASCII letters, digits and `- _ . : /`. It's cut after 1,000 bytes, and ends in `...`. The `Problem` itself has all of it.
