@@ -116,20 +116,16 @@ pub Problem is Shown {
       :leak(Leak { field, zone, boundary }) => if field.pool.first == field.pool.last {
         "field {field.path}: group {field.pool} leaks out of zone {zone} through boundary {boundary}"
       } else {
-        "field {quoted(field.path)}: groups {field.pool} leak out of zone {zone} through boundary {boundary}"
+        "field {field.path}: groups {field.pool} leak out of zone {zone} through boundary {boundary}"
       }
       :no_zone(field) => if field.pool.first == field.pool.last {
         "field {field.path}: group {field.pool} is scoped, but no zone owns it"
       } else {
-        "field {quoted(field.path)}: groups {field.pool} are scoped, but no zone owns them"
+        "field {field.path}: groups {field.pool} are scoped, but no zone owns them"
       }
     }
   }
 }
-
-// A LogLine quotes the text that it starts with, even a plain word. NOTES.md says why a single
-// group's path doesn't come through here.
-fn quoted(path: Str) -> LogLine { "{path}" }
 
 // It's all one line, since a failure that reaches the end of main is logged as one. It's a LogLine,
 // since a log would cut a Text at 1,000 bytes, and the later problems would go unnamed.

@@ -132,11 +132,25 @@ test "a path or a name is printed whole up to 1,000 bytes, and is then marked as
     == "field {shown}: group 239.1.2.3 leaks out of zone {shown} through boundary {shown}"
 }
 
-test "a run's path is always quoted, and is escaped and cut as a group's is" {
+test "a run's path is quoted, escaped and cut just as a group's is" {
   long = "a".repeat(1000)
-  (path, shown) = each(("video", "video"), ("a\n\"b", `a\x0a\x22b`), ("{long}z", "{long}..."))
+  (path, shown) = each(
+    ("video", "video"),
+    ("output.single", "output.single"),
+    ("feeds[0].group", `"feeds[0].group"`),
+    ("", `""`),
+    ("a\n\"b", `"a\x0a\x22b"`),
+    ("{long}z", "\"{long}...\""),
+  )
+
+  lone = Field { path, pool: Group(239, 9, 0, 0).to_pool() }
+  expect "{Problem.no_zone(lone)}".starts_with("field {shown}: group ")
+  expect "{Problem.leak(Leak { field: lone, zone: "c", boundary: "wan0" })}".starts_with(
+    "field {shown}: group "
+  )
+
   field = Field { path, pool: Pool(Group(239, 9, 0, 0), Group(239, 9, 0, 1)) }
-  start = "field \"{shown}\": groups 239.9.0.0-239.9.0.1"
+  start = "field {shown}: groups 239.9.0.0-239.9.0.1"
   expect "{Problem.no_zone(field)}" == "{start} are scoped, but no zone owns them"
   expect "{Problem.leak(Leak { field, zone: "c\nd", boundary: "wan0" })}"
     == start + ` leak out of zone "c\x0ad" through boundary wan0`

@@ -1,5 +1,4 @@
-// The cases from the ticket for pools. Where a single group's path is a plain word, it has no
-// quotes here, as NOTES.md explains.
+// The cases from the ticket for pools, in today's wording.
 import groupscope {
   Boundary, Config, Group, Pool, Prefix, Zone, check_config, check_fields, find_groups,
 }
@@ -35,7 +34,7 @@ fn video(text: Str) -> Service { Service { video: pool(text) } }
 test "only the part of a pool that's past the filter leaks" {
   check_config(video("239.1.0.0/17"), [campus()])
   expect refusal(video("239.1.0.0/16"), [campus()]) == [
-    `field "video": groups 239.1.128.0-239.1.255.255 leak out of zone campus through boundary lab1`,
+    `field video: groups 239.1.128.0-239.1.255.255 leak out of zone campus through boundary lab1`,
   ]
   expect refusal(video("239.1.127.250-239.1.128.0"), [campus()])
     == [`field video: group 239.1.128.0 leaks out of zone campus through boundary lab1`]
@@ -49,18 +48,18 @@ test "filters can cover a pool between them, overlapping and in any order" {
     studio(["239.2.0.128/25", "239.2.0.0/26", "239.2.0.64/26", "239.2.0.16/28"]),
   ])
   expect refusal(service, [studio(["239.2.0.100", "239.2.0.64/27"])]) == [
-    `field "video": groups 239.2.0.10-239.2.0.63 leak out of zone studio through boundary up`,
-    `field "video": groups 239.2.0.96-239.2.0.99 leak out of zone studio through boundary up`,
-    `field "video": groups 239.2.0.101-239.2.0.200 leak out of zone studio through boundary up`,
+    `field video: groups 239.2.0.10-239.2.0.63 leak out of zone studio through boundary up`,
+    `field video: groups 239.2.0.96-239.2.0.99 leak out of zone studio through boundary up`,
+    `field video: groups 239.2.0.101-239.2.0.200 leak out of zone studio through boundary up`,
   ]
 }
 
 test "a pool's addresses outside the scoped block are never blamed" {
   check_config(video(each("232.0.0.0/8", "240.0.0.0-255.255.255.255")), [])
   expect refusal(video(each("238.255.255.0-240.0.0.5", "0.0.0.0/0")), [])
-    == [`field "video": groups 239.0.0.0-239.255.255.255 are scoped, but no zone owns them`]
+    == [`field video: groups 239.0.0.0-239.255.255.255 are scoped, but no zone owns them`]
   expect refusal(video("224.0.0.0/4"), [zone("all", "0.0.0.0/0", [boundary("isp", [])])])
-    == [`field "video": groups 239.0.0.0-239.255.255.255 leak out of zone all through boundary isp`]
+    == [`field video: groups 239.0.0.0-239.255.255.255 leak out of zone all through boundary isp`]
 }
 
 test "a pool can span several zones" {
@@ -74,18 +73,18 @@ test "a pool can span several zones" {
     zone("a", "239.3.0.0/24", [boundary("y", [])]),
   ]
   expect refusal(video("239.2.255.254-239.3.2.0"), zones) == [
-    `field "video": groups 239.2.255.254-239.2.255.255 are scoped, but no zone owns them`,
+    `field video: groups 239.2.255.254-239.2.255.255 are scoped, but no zone owns them`,
     `field video: group 239.3.2.0 is scoped, but no zone owns it`,
-    `field "video": groups 239.3.1.0-239.3.1.255 leak out of zone b through boundary x`,
-    `field "video": groups 239.3.0.0-239.3.0.255 leak out of zone a through boundary y`,
+    `field video: groups 239.3.1.0-239.3.1.255 leak out of zone b through boundary x`,
+    `field video: groups 239.3.0.0-239.3.0.255 leak out of zone a through boundary y`,
   ]
 }
 
 test "every zone that owns part of a pool is checked" {
   org = zone("org", "239.0.0.0/8", [boundary("isp", ["239.1.0.0/17"])])
   expect refusal(video("239.1.127.0-239.2.0.9"), [campus(), org]) == [
-    `field "video": groups 239.1.128.0-239.1.255.255 leak out of zone campus through boundary lab1`,
-    `field "video": groups 239.1.128.0-239.2.0.9 leak out of zone org through boundary isp`,
+    `field video: groups 239.1.128.0-239.1.255.255 leak out of zone campus through boundary lab1`,
+    `field video: groups 239.1.128.0-239.2.0.9 leak out of zone org through boundary isp`,
   ]
 }
 
