@@ -1,4 +1,4 @@
-// Splits a pool into runs of consecutive addresses, without visiting each one.
+// Splits a pool into runs of consecutive addresses or into prefixes, without visiting each address.
 
 part of groupscope
 
@@ -44,6 +44,30 @@ fn Pool.gaps(self, covers: [Pool]) -> List<Pool> {
 
   if next <= @last.bits { runs.push(span(u32(next), @last.bits)) }
   runs
+}
+
+// The fewest prefixes that have exactly this pool's addresses between them, lowest first.
+fn Pool.prefixes(self) -> List<Prefix> {
+  var prefixes = List<Prefix>(), next = Int(@first.bits)
+  while next <= @last.bits {
+    prefix = span(u32(next), @last.bits).leading_prefix()
+    prefixes.push(prefix)
+    next = Int(prefix.to_pool().last.bits) + 1
+  }
+
+  prefixes
+}
+
+// The widest prefix that starts where this pool does, and doesn't pass its end.
+fn Pool.leading_prefix(self) -> Prefix {
+  for length in 0..32 {
+    host_bits = ~mask(length)
+    if (@first.bits & host_bits) == 0 and (@first.bits | host_bits) <= @last.bits {
+      return Prefix(@first, length)
+    }
+  }
+
+  Prefix(@first, 32)
 }
 
 fn span(first: u32, last: u32) -> Pool {
