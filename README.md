@@ -35,7 +35,7 @@ fn main() {
 That fails with two problems:
 
     field "feeds[0].group": group 239.1.200.2 leaks out of zone campus through boundary lab1
-    field video: groups 239.1.128.0-239.1.255.255 leak out of zone campus through boundary lab1
+    field video: groups 239.1.128.0/17 leak out of zone campus through boundary lab1
 
 A configuration is accepted if each of its scoped groups is owned by some zone, and is filtered at every boundary of every zone that owns it. A boundary filters the groups that match any of its `filters`.
 

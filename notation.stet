@@ -116,15 +116,24 @@ pub Problem is Shown {
       :leak(Leak { field, zone, boundary }) => if field.pool.first == field.pool.last {
         "field {field.path}: group {field.pool} leaks out of zone {zone} through boundary {boundary}"
       } else {
-        "field {field.path}: groups {field.pool} leak out of zone {zone} through boundary {boundary}"
+        "field {field.path}: {as_prefixes(field.pool)} leak out of zone {zone} through boundary {boundary}"
       }
       :no_zone(field) => if field.pool.first == field.pool.last {
         "field {field.path}: group {field.pool} is scoped, but no zone owns it"
       } else {
-        "field {field.path}: groups {field.pool} are scoped, but no zone owns them"
+        "field {field.path}: {as_prefixes(field.pool)} are scoped, but no zone owns them"
       }
     }
   }
+}
+
+// Words a run so that it can be pasted into a boundary's filters. One prefix round the whole run
+// could blame sound addresses, so it may take several. Joined as a Text, they'd get quotes.
+fn as_prefixes(run: Pool) -> LogLine {
+  prefixes = run.prefixes()
+  var line: LogLine = "groups {prefixes[0]}"
+  for prefix in prefixes[1..] { line = "{line}, {prefix}" }
+  line
 }
 
 // It's all one line, since a failure that reaches the end of main is logged as one. It's a LogLine,

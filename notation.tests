@@ -150,8 +150,15 @@ test "a run's path is quoted, escaped and cut just as a group's is" {
   )
 
   field = Field { path, pool: Pool(Group(239, 9, 0, 0), Group(239, 9, 0, 1)) }
-  start = "field {shown}: groups 239.9.0.0-239.9.0.1"
+  start = "field {shown}: groups 239.9.0.0/31"
   expect "{Problem.no_zone(field)}" == "{start} are scoped, but no zone owns them"
   expect "{Problem.leak(Leak { field, zone: "c\nd", boundary: "wan0" })}"
     == start + ` leak out of zone "c\x0ad" through boundary wan0`
+}
+
+test "a log gets all of a run's prefixes, even if it takes 62" {
+  pool = Pool(Group(0, 0, 0, 1), Group(255, 255, 255, 254))
+  listed = pool.prefixes().map(prefix => "{prefix}").join(", ")
+  logged: LogLine = "error: {Refused { problems: [:no_zone(Field { path: "all", pool })] }}"
+  expect "{logged}" == "error: field all: groups {listed} are scoped, but no zone owns them"
 }

@@ -66,7 +66,7 @@ fn with_pools(pools: Str) -> Text {
 test "a station's pools are checked after its groups" with scenarios {
   stdout = """
     field discovery: group 239.9.0.1 is scoped, but no zone owns it
-    field "pools[1]": groups 239.1.128.0-239.1.255.255 leak out of zone campus through boundary lab1
+    field "pools[1]": groups 239.1.128.0/17 leak out of zone campus through boundary lab1
     field "pools[2]": group 239.9.0.2 is scoped, but no zone owns it
 
     """

@@ -53,6 +53,6 @@ fn main() {
     panic("the one open boundary wasn't reported for each of its groups")
   }
 
-  leak = "groups 239.255.0.0-239.255.255.255 leak out of zone site255 through boundary eth15"
+  leak = "groups 239.255.0.0/16 leak out of zone site255 through boundary eth15"
   check_pools(zones, List.filled_by(100, n => "field \"pools[{n}]\": {leak}"))
 }
