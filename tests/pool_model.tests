@@ -1,4 +1,4 @@
-// Compares the check of a pool with a model that looks at each address in turn.
+// Compares the check of a pool, and its wording, with a model that looks at each address in turn.
 import groupscope { Boundary, Field, Group, Leak, Pool, Prefix, Problem, Zone, check_config }
 
 // Everything is drawn from 32 addresses, so that pools, zones and filters often overlap.
@@ -78,5 +78,41 @@ test "a pool is judged as its addresses would be" (a: Offset, b: Offset, sites: 
 
     listed = List.filled_by((a - b).abs() + 1, n => group_at(first + n))
     expect problems.is_empty() == problems_in(listed, zones).is_empty()
+  }
+}
+
+// What an operator would copy from a problem's wording, read as filters are.
+fn copied(problem: Problem) -> List<Prefix> {
+  "{problem}".words().filter_map(word => Prefix.parse(word.trim_suffix(",")))
+}
+
+test "a problem's wording gives each address of its run once, and no other" (a: Offset, b: Offset) {
+  base = 0xef01_0000
+  field = Field {
+    path: "video",
+    pool: Pool(group_at(base + min(a, b)), group_at(base + max(a, b))),
+  }
+
+  problem = each(Problem.no_zone(field), Problem.leak(Leak { field, zone: "z", boundary: "b" }))
+  prefixes = copied(problem)
+  for offset in -1..=32 {
+    times = prefixes.count(prefix => has(prefix, base + offset))
+    expect times == if min(a, b) <= offset <= max(a, b) { 1 } else { 0 }
+  }
+}
+
+test "pasting a leak's wording ends that leak alone" (a: Offset, b: Offset, sites: List<Site>) {
+  base = 0xef01_0000
+  zones = zones_of(base, sites)
+  pool = Pool(group_at(base + min(a, b)), group_at(base + max(a, b)))
+  problems = problems_in(pool, zones)
+  for problem in problems {
+    :leak(leak) = problem else continue
+    var mended = copy zones
+    edit zone = mended.first_where(zone => zone.name == leak.zone) else panic("no such zone")
+    edit boundary = zone.boundaries.first_where(boundary => boundary.name == leak.boundary)
+      else panic("no such boundary")
+    boundary.filters.append(copied(problem))
+    expect problems_in(pool, mended) == problems.filter(other => other != problem)
   }
 }
