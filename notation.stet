@@ -136,6 +136,15 @@ fn as_prefixes(run: Pool) -> LogLine {
   line
 }
 
+// Adding a run's prefixes to a boundary's filters stops all of the run, and cuts off nothing else.
+pub proof fn pasting_stops_just_the_run(run: Pool, boundary: Boundary, mended: Boundary) {
+  require mended.filters == boundary.filters + run.prefixes()
+
+  claim every group: Group {
+    is_filtered(group, mended) == (is_in(group, run) or is_filtered(group, boundary))
+  }
+}
+
 // It's all one line, since a failure that reaches the end of main is logged as one. It's a LogLine,
 // since a log would cut a Text at 1,000 bytes, and the later problems would go unnamed.
 pub Refused is Shown {

@@ -48,8 +48,29 @@ fn Pool.gaps(self, covers: [Pool]) -> List<Pool> {
 
 // The fewest prefixes that have exactly this pool's addresses between them, lowest first.
 fn Pool.prefixes(self) -> List<Prefix> {
+  claim result.size > 0
+  claim every group: Group { matches_any(group, result) == is_in(group, self) }
+  claim are_rising(result)
+
+  // A pool that's exactly a prefix isn't split.
+  claim every whole: Prefix {
+    if whole.to_pool() == self { result == [whole] }
+  }
+
   var prefixes = List<Prefix>(), next = Int(@first.bits)
   while next <= @last.bits {
+    decreases @last.bits + 1 - next
+    invariant @first.bits <= next <= @last.bits + 1
+    invariant prefixes.size > 0 or next == @first.bits
+    invariant every group: Group {
+      matches_any(group, prefixes) == (@first.bits <= group.bits < next)
+    }
+
+    invariant are_rising(prefixes), every done in prefixes { done.to_pool().last.bits < next }
+    invariant every whole: Prefix {
+      if whole.to_pool() == self and prefixes.size > 0 { prefixes == [whole] and next > @last.bits }
+    }
+
     prefix = span(u32(next), @last.bits).leading_prefix()
     prefixes.push(prefix)
     next = Int(prefix.to_pool().last.bits) + 1
@@ -60,7 +81,24 @@ fn Pool.prefixes(self) -> List<Prefix> {
 
 // The widest prefix that starts where this pool does, and doesn't pass its end.
 fn Pool.leading_prefix(self) -> Prefix {
+  claim result.first == @first and result.to_pool().last.bits <= @last.bits
+  claim every other: Prefix {
+    if other.first == @first and other.to_pool().last.bits <= @last.bits {
+      result.length <= other.length
+    }
+  }
+
+  claim every whole: Prefix {
+    if whole.to_pool() == self { result == whole }
+  }
+
   for length in 0..32 {
+    invariant every other: Prefix {
+      if other.first == @first and other.to_pool().last.bits <= @last.bits {
+        length <= other.length
+      }
+    }
+
     host_bits = ~mask(length)
     if (@first.bits & host_bits) == 0 and (@first.bits | host_bits) <= @last.bits {
       return Prefix(@first, length)
@@ -91,6 +129,15 @@ spec fn is_in_any(group: Group, pools: [Pool]) -> Bool {
 spec fn are_apart(runs: [Pool]) -> Bool {
   every later in 0..runs.size {
     every earlier in 0..later { runs[earlier].last.bits + 1 < runs[later].first.bits }
+  }
+}
+
+// Whether each prefix ends before the next one starts.
+spec fn are_rising(prefixes: [Prefix]) -> Bool {
+  every later in 0..prefixes.size {
+    every earlier in 0..later {
+      prefixes[earlier].to_pool().last.bits < prefixes[later].first.bits
+    }
   }
 }
 
