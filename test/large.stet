@@ -1,5 +1,5 @@
 // Checks 65,536 groups, and then 100 pools of 16 million each, against 256 zones. Each zone has 16
-// boundaries with 16 filters.
+// boundaries with 16 filters. Then it words 10,000 of the runs that take the most prefixes.
 
 import groupscope { Boundary, Config, Group, Pool, Prefix, Zone }
 
@@ -37,6 +37,14 @@ fn check_pools(zones: [Zone], expected: [Text]) {
   if Clock.monotonic() - start > 10s { panic("the pools took over 10 seconds") }
 }
 
+fn check_longest_wording() {
+  ragged = Pool(Group(239, 0, 0, 1), Group(239, 255, 255, 254))
+  lines = problems(Pooled { pools: List.filled(10_000, ragged) }, [])
+  if lines.size != 10_000 or lines.any(line => line.count("/") != 46) {
+    panic("a run wasn't worded as its 46 prefixes")
+  }
+}
+
 fn main() {
   fleet = Fleet { sites: List.filled_by(256, n => site_of(u8(n))) }
   var zones = List.filled_by(256, n => zone_of(u8(n)))
@@ -55,4 +63,5 @@ fn main() {
 
   leak = "groups 239.255.0.0/16 leak out of zone site255 through boundary eth15"
   check_pools(zones, List.filled_by(100, n => "field \"pools[{n}]\": {leak}"))
+  check_longest_wording()
 }
