@@ -41,6 +41,10 @@ A configuration is accepted if each of its scoped groups is owned by some zone, 
 
 A `Pool` is every address from its `first` to its `last`, and each of them is judged as a group would be. Its problems name runs of consecutive addresses, so a large pool costs no more than a small one that meets the same zones and filters.
 
+A run is worded as a prefix, which you can paste into the boundary's `filters`, or use as a new zone's `prefix`. If no one prefix has exactly the run's addresses, it's worded as the fewest that do, so that no sound address is blamed. Paste each as a filter, or a zone, of its own:
+
+    field video: groups 239.1.200.0/24, 239.1.201.0/25 leak out of zone campus through boundary lab1
+
 | Call | What it does |
 |-|-|
 | `check_config(config, zones)` | Fails with `Refused`, whose `problems` has a `:leak` for each run that a boundary lets through, and a `:no_zone` for each scoped run that no zone owns. A problem's `Field` has the `path`, and the run as `pool.first` and `pool.last`. |
@@ -56,7 +60,9 @@ The demo reads a configuration and its zones from JSON files. These two have a l
     stet build demo/main.stet -o tmp/demo
     tmp/demo demo/station.json demo/network.json
 
-The station may also have a list of pools, as in `"pools": ["239.1.0.10-239.1.0.200", "239.1.4.0/24"]`.
+The station may also have a list of pools. With `"pools": ["239.1.0.10-239.1.0.200", "239.1.0.0/16"]`, the demo also prints:
+
+    field "pools[1]": groups 239.1.128.0/17 leak out of zone campus through boundary lab1
 
 ## If you imported it before it had pools
 A program that just calls `check_config` and prints the refusal needs no change. But `Field` now has a `pool` in place of its `group`, so that no code can take a run for a single address. The compiler points out each place:
@@ -102,6 +108,7 @@ A map's key goes into the path, and so into a refusal and any log of it. So don'
 
 **Text**
 - `Group.parse` reads exactly the dotted decimal spelling of an address, and `Prefix.parse` exactly that of a prefix, or a lone address as a /32. `Pool.parse` reads exactly a prefix, a lone address, or two addresses joined by `-` of which the second isn't lower. None of them panics. Groups and prefixes are printed in the same spelling, and a pool as `first-last` or as its only address.
+- The prefixes that a run is split into have exactly its addresses, each once, lowest first. So as a boundary's filters they stop all of the run, and nothing else. A run that's exactly one prefix gives just that one. That they're the fewest, and that a problem's wording shows them, are only tested.
 
 ### Where the proofs stop
 - The search of optionals, lists, sets, deques and maps is proved for items of any type, and that of arrays at a few sizes. Stet proves the search of a record, a variant or a wrapper for one type at a time, and here those are the types in proved.stet, the demo and test/large.stet. Your own `stet prove` may repeat it for yours, which takes some seconds if they have hundreds of fields.
@@ -113,8 +120,8 @@ A map's key goes into the path, and so into a refusal and any log of it. So don'
 ### Only tested, or checked at run time
 - A type that the search can't see into doesn't compile (test/hidden_groups.sh).
 - A program that adds the package still passes `stet prove`, with wide types, types that hold themselves and a search of its own (test/importer.sh).
-- The wording of a refusal, that a log gets all of its problems, and the demo are only tested.
+- The wording of a refusal, including how its paths are quoted, that a log gets all of its problems, and the demo are only tested.
 - `Prefix(first, length)` checks at run time that no bit is set past the length, and `Pool(first, last)` that `last` isn't below `first`.
 - That a check's time doesn't grow with a pool's size is only tested (test/large.stet), and its memory was only measured by hand.
 
-Each scoped group or pool is compared with every zone. test/large.stet checks 65,536 groups, and then 100 pools of the whole scoped block, against 256 zones. It does each twice, in about a quarter of a second altogether.
+Each scoped group or pool is compared with every zone. test/large.stet checks 65,536 groups, and then 100 pools of the whole scoped block, against 256 zones. It does each twice, and then words 10,000 runs of 46 prefixes, in under half a second altogether.
