@@ -96,26 +96,39 @@ A map's key goes into the path, and so into a refusal and any log of it. So don'
 **The rule**
 - An address is scoped exactly when its top eight bits are 239.
 - A zone owns an address, and a filter stops it, exactly when the prefix matches its leading bits.
-- The groups and pools that were found are accepted exactly when each of their scoped addresses has a zone, and is filtered at every boundary of every zone that owns it. So an address outside the block is never the reason for a refusal.
+- The groups and pools that the search found are accepted exactly when each of their scoped addresses has a zone, and is filtered at every boundary of every zone that owns it. So an address outside the block is never the reason for a refusal.
 - A pool is accepted exactly when a list of its addresses would be.
-- A refusal's `problems` has every address that leaks, once for each boundary that it leaks through, and every scoped one without a zone, among the groups and pools that were found. Each has the right field, zone and boundary, and no sound address is listed.
+- Of the addresses that were found, a refusal's `problems` has each one that leaks, once for each boundary that it leaks through, and each scoped one that has no zone. Each has the right field, zone and boundary, and no sound address is listed.
 - Each run is as long as it can be, within its field, zone and boundary. The problems are in the order of the fields. A field's runs with no zone come first, and then its leaks by zone and boundary, each lowest first.
 - A prefix's pool has exactly the addresses that the prefix matches.
 
 **The search**
-- It finds every group and pool that's stored in a configuration, whole, in order and with its path, and nothing else, however large or deep the configuration is.
-- For a tree of sections that has groups in every kind of holder, and pools in a record and a list (proved.stet), a configuration is accepted exactly when all of their addresses keep the rule. That claim lists them by hand, without the search's own definitions.
+- It finds each group and pool, whole, in order and with its path, and nothing else. That's proved for optionals, lists, sets, deques and maps of any size, given that their items are searched correctly.
+- For records, variants, tuples, wrappers and arrays, the same is proved only for this package's sample types. To prove it for yours, see below.
+- One sample is a tree of sections, of any depth, with groups in each kind of holder and pools in a record and a list (proved.stet). It's accepted exactly when all of its addresses keep the rule.
 
 **Text**
 - `Group.parse` reads exactly the dotted decimal spelling of an address, and `Prefix.parse` exactly that of a prefix, or a lone address as a /32. `Pool.parse` reads exactly a prefix, a lone address, or two addresses joined by `-` of which the second isn't lower. None of them panics. Groups and prefixes are printed in the same spelling, and a pool as `first-last` or as its only address.
 - The prefixes that a run is split into have exactly its addresses, each once, lowest first. So as a boundary's filters they stop all of the run, and nothing else. A run that's exactly one prefix gives just that one. That they're the fewest, and that a problem's wording shows them, are only tested.
 
 ### Where the proofs stop
-- The search of optionals, lists, sets, deques and maps is proved for items of any type, and that of arrays at a few sizes. Stet proves the search of a record, a variant or a wrapper for one type at a time, and here those are the types in proved.stet, the demo and test/large.stet. Your own `stet prove` may repeat it for yours, which takes some seconds if they have hundreds of fields.
-- A `collect_groups` that you write is trusted to find its own value's groups and pools, unless you also give it a `groups_at` and prove that the two agree. Without that, it's proved that the configuration's other groups and pools are all found, with their paths. Their order, and that nothing else is found, are then only tested.
-- A field that you `skip` is taken to hold no group or pool, as are a table's columns and the plain types that standard_types.stet lists.
-- A map's key goes into a path as its own type prints it. That the search uses that text is only tested.
-- The proofs are about calls that return. A very deep configuration can run out of stack or memory. Memory grows with the square of the depth, to about 400 MB at 10,000 levels.
+**The search isn't proved for your own types until you ask.** They're searched by the same code as the samples, but Stet proves that code for one type at a time, and only where a claim relies on it. Passing `stet prove` or `stet release` isn't enough. Put a claim on your call, and `stet prove` then proves the search of your types too, which takes some seconds if they have hundreds of fields:
+
+```stet
+fn check_station(station: Station, zones: [Zone]) {
+  claim if succeeds {
+    every field in groupscope.find_groups(station) { groupscope.is_pool_allowed(field.pool, zones) }
+  }
+
+  groupscope.check_config(station, zones)
+}
+```
+
+These gaps remain even then:
+- No proof covers a group in a table's column, or in a field that you `skip`. The search doesn't look there, so such a group is accepted unchecked. The plain types in standard_types.stet are also taken to hold no group.
+- A `collect_groups` that you write is trusted to find its own value's groups and pools. The configuration's others are still proved to be found, with their paths, but their order, and that nothing else is found, are only tested. To close this gap, also give your type a `groups_at` that lists what it holds, and prove that the two agree.
+- That a path shows a map's key as the key's own type prints it is only tested.
+- The proofs are about calls that return. A very deep configuration can run out of stack or memory. Memory grows with the square of the depth, to 400 or 500 MB at 10,000 levels.
 
 ### Only tested, or checked at run time
 - A type that the search can't see into doesn't compile (test/hidden_groups.sh).
