@@ -1,5 +1,67 @@
 # Reviews
 
+## 2027-01-07, at e8de65e
+**One bug found.**
+
+### Bug: a library's groups are accepted unchecked if it has its own copy of this package
+**Input.** A library adds this package, and declares a section of a configuration. In its folder, run `stet new . package --name feeds` and `stet add DIR mc/groupscope`, and put this in feeds.stet:
+
+```stet
+pub module
+
+import mc/groupscope { Group, Pool }
+
+pub data Feed { name: Text, group: Group, video: Pool }
+
+pub fn sport() -> Feed {
+  Feed {
+    name: "sport",
+    group: Group(239, 9, 0, 1),
+    video: Pool(Group(239, 9, 1, 0), Group(239, 9, 1, 255)),
+  }
+}
+```
+
+A program runs `stet add DIR net/groupscope`, with the same DIR, and `stet add LIBRARY tv/feeds`. It checks its configuration with no zones:
+
+```stet
+import net/groupscope { Group }
+import tv/feeds { Feed }
+
+data Station { discovery: Group, feed: Feed }
+
+fn main() {
+  station = Station { discovery: Group(224, 0, 0, 251), feed: feeds.sport() }
+  groupscope.check_config(station, [])
+  Console.print("accepted")
+}
+```
+
+**The right answer** is the refusal below, or else a compile error. Both fields are declared as group addresses, they're scoped, and no zone owns them (SPEC.md, and rules 1 and 2 of NOTES.md). README.md says that "no group is passed over silently" apart from a table's, and doesn't name this gap. The program does give this refusal if the library also calls the package `net/groupscope`.
+
+    field feed.group: group 239.9.0.1 is scoped, but no zone owns it; field feed.video: groups 239.9.1.0/24 are scoped, but no zone owns them
+
+**What it did.** It printed `accepted`, and `find_groups` listed only `discovery`. `stet check` gave no warning. With the claim that README.md recommends on the call, the program still passed `stet prove` and `stet release`, and the release printed `accepted` too.
+
+**It also happens when both use the README's name.** I built a library against 2fcfbbe, from before pools, and had it read `field.group`. Adding it to a program with today's package fails, and `stet add` says to run it again with `--with-its net/groupscope`. That passes, with a note that the second copy has its own types, and the library's 239.9.0.1 is then accepted with no zones. So a user can get here just by following the tool's advice.
+
+### For the owner to decide
+The five gaps in the review below are still open. These are new, and the worst is first.
+
+1. **An address that's kept in one of Stet's own types is accepted unchecked.** A record with 239.9.0.1 as an `addr.Addr`, an `addr.Endpoint`, a `net.Host`, a `Url` and a `Text` is accepted with no zones. README.md says so, but an `addr.Endpoint` such as 239.9.0.1:5004 is a natural way to write where a service sends.
+2. **A refusal inside a program's own failure is cut in the log.** If main fails with `StartError.bad_config(refused)`, the log has 16 of 100 problems, and ends in `...`. A record that holds it is cut too. That's Stet's limit of 1,000 bytes for a value in a log, and the configuration is still refused. But README.md says that a log gets all of the problems, with no exception.
+3. **A `Refused` or a `Problem` can't be written as JSON,** though a `Field` can. It's a compile error, so a service that returns a refusal has to copy it into types of its own. Nothing promises this.
+
+### What I tried
+I used programs that add the package, and didn't repeat the last review's model of the rule.
+
+- **One project inside another.** A library with the same copy of the package, or an older one that `stet add` replaces with the program's, has its groups found. Only a second copy hides them.
+- **Searches of the user's own,** on a refined `Text`, `u32` and `Prefix`, on refined and distinct types over those, and on a table. Each was found in all 12 places of a record with every kind of holder. A search that's private to another module, or is written as a plain method, is a compile error.
+- **Other types beside the groups.** Big numbers, `u128`, local times, file names and money compile. `MonotonicTime`, `zone.Zone`, `zone.Cron`, `decimal.Unbounded`, `cli.File` and `json.Value` are compile errors, with the advice on `skip`.
+- **JSON.** Two spellings of one pool, as a map's keys or in a set, are refused as a repeat, so neither is lost. A `Field` reads back. I couldn't try TOML, since this toolchain doesn't have it.
+- **A real log.** A refusal of 1,000,000 problems is printed whole, in under 1.5 s, by a main that fails, `Log.line` and `Console.line`.
+- **Size.** 10,000 groups against 8 boundaries of 10,000 filters take 0.4 s, or 0.8 s as pools. 30,000 against 30,000 take 4 s, or 9 s. A field of 100,000,000 bytes beside a group takes 1.2 s.
+
 ## 2027-01-07, at 2db803e
 **No bug found.**
 
