@@ -1,7 +1,7 @@
 # Notes
 
 ## Open questions about the spec
-- **Is a list of prefixes right for a run that isn't exactly one prefix?** The ticket asks for the narrowest prefix that holds a run, but that can hold sound addresses too, which rules 5 and 7 forbid. For 239.1.127.255-239.1.128.0 it's 239.1.0.0/16, so 2 addresses would be worded as 65,536, and pasting it would cut off groups that were never at fault. So such a run is worded as the fewest prefixes that have exactly its addresses, as in `groups 239.1.127.255/32, 239.1.128.0/32 leak …`. They can all be pasted, but a scoped run can take up to 46. A run that is one prefix, as in each of the ticket's cases, is worded as the ticket says.
+None.
 
 ## Rules that must always hold
 1. If my configuration is accepted, each of its scoped groups has a zone, and every boundary of that zone filters it.
