@@ -54,6 +54,8 @@ pub module
 import net/groupscope { Group }
 
 pub data Feed { group: Group }
+pub type OldGroup = Group
+pub type OldPrefix = groupscope.Prefix
 
 pub const news: Feed = Feed { group: Group { bits: 0xef09_0001 } }
 END
@@ -63,17 +65,70 @@ cd "$work/program"
 stet new . tool empty
 rm -f src/*
 stet add "$package" net/groupscope
+stet add "$package" mc/groupscope
 stet add ../feeds tv/feeds
 stet add ../radio tv/radio --with-its net/groupscope
 
+# The program also has a copy among its own files, and two modules that only look like one.
+mkdir -p src/vendored/proofs src/lookalike
+cp "$package"/*.stet src/vendored
+cp "$package"/proofs/*.stet src/vendored/proofs
+rm src/vendored/package.stet src/vendored/proved.stet src/vendored/proofs/sections.stet
+
+cat > src/lookalike/groupscope.stet <<'END'
+pub data Group { bits: u32 }
+pub data Pool { first: Group, last: Group }
+pub data Prefix<T> { first: T }
+END
+
+cat > src/lookalike/teams.stet <<'END'
+pub data Group { bits: u32 }
+
+Group is Shown, FromText {
+  fn text(self) -> Text { "{@bits}" }
+  fn read(text: Str) -> Group? { Group { bits: try u32.of(try text.to_int()) } }
+}
+END
+
 cat > src/main.stet <<'END'
-fn main() {}
+must not panic
+
+import net/groupscope { Zone, is_allowed, is_pool_allowed }
+import tv/feeds
+import tv/radio
+
+data Mixed { own: groupscope.Group, feed: feeds.Feed, filter: feeds.Filter, older: radio.Feed }
+
+// The claim reads the copies' addresses by hand, and knows nothing of the search.
+fn check_mixed(mixed: Mixed, zones: [Zone]) {
+  spec video = groupscope.Pool {
+    first: groupscope.Group { bits: mixed.feed.video.first.bits },
+    last: groupscope.Group { bits: mixed.feed.video.last.bits },
+  }
+
+  claim succeeds
+    == (is_allowed(mixed.own, zones)
+      and is_allowed(groupscope.Group { bits: mixed.feed.group.bits }, zones)
+      and is_pool_allowed(video, zones)
+      and is_allowed(groupscope.Group { bits: mixed.older.group.bits }, zones))
+
+  groupscope.check_config(mixed, zones)
+}
+
+fn main() {
+  own = groupscope.Group(224, 0, 0, 251)
+  check_mixed(Mixed { own, feed: feeds.sport, filter: feeds.filter, older: radio.news }, [])
+}
 END
 
 cat > src/main.tests <<'END'
-import net/groupscope { Config }
+import mc/groupscope as renamed
+import net/groupscope { Config, find_groups }
 import tv/feeds
 import tv/radio
+import ./lookalike/groupscope as lookalike
+import ./lookalike/teams
+import ./vendored/groupscope as vendored
 
 fn problems(config: any Config) -> List<Text> {
   groupscope.check_config(config, []) catch refused {
@@ -114,5 +169,59 @@ test "the program's own Group and Pool are just records" {
   group = Group { bits: 0xef09_0001 }
   expect problems((group, Pool { first: group, last: group })).is_empty()
 }
+
+test "they still are in a module called groupscope, or if they're read from text" {
+  group = lookalike.Group { bits: 0xef09_0001 }
+  expect problems((group, lookalike.Pool { first: group, last: group })).is_empty()
+  expect problems(teams.Group { bits: 0xef09_0001 }).is_empty()
+  expect problems(lookalike.Prefix { first: feeds.sport.group })
+    == ["field first: group 239.9.0.1 is scoped, but no zone owns it"]
+}
+
+type Choice<T> = neither | one(T) | named(to: T)
+
+fn everywhere<T: Config + Key + Shown + Copy + Owned>(value: T) -> List<groupscope.Field> {
+  find_groups(value)
+    + find_groups((
+      some(value),
+      [Choice.one(value), Choice.named(value)],
+      (Box.of(value), Frozen.of(value)),
+      Deque.of([value]),
+      Set.of([value]),
+      Map.of_pairs([(value, [value].list())]),
+    ))
+}
+
+test "any copy's group is found as this copy's is, in each holder" (group: groupscope.Group) {
+  expected = everywhere(group)
+  expect expected.size == 10
+  expect everywhere(renamed.Group { bits: group.bits }) == expected
+  expect everywhere(vendored.Group { bits: group.bits }) == expected
+  expect find_groups([radio.OldGroup { bits: group.bits }]) == find_groups([group])
+}
+
+test "so is its pool" (pool: groupscope.Pool) {
+  expect everywhere(renamed.Pool.parse("{pool}") else panic("it reads back")) == everywhere(pool)
+  expect everywhere(vendored.Pool.parse("{pool}") else panic("it reads back")) == everywhere(pool)
+}
+
+type Scoped = renamed.Group where it.is_admin_scoped()
+type Video = distinct renamed.Pool
+
+test "and so are refined and distinct types over them" {
+  scoped: Scoped = feeds.sport.group
+  expect find_groups((scoped, Video(feeds.sport.video))).map(field => "{field.path} {field.pool}")
+    == ["0 239.9.0.1", "1 239.9.1.0-239.9.1.255"]
+}
+
+test "no copy's prefix or zone is taken for a group" (
+  zone: renamed.Zone,
+  prefix: vendored.Prefix,
+  older: radio.OldPrefix,
+) {
+  expect everywhere(zone.prefix).is_empty() and everywhere(prefix).is_empty()
+  expect find_groups((zone, older)).is_empty()
+}
 END
-stet test
+stet test src/main.tests
+stet prove src/main.stet
