@@ -1,7 +1,7 @@
 # Notes
 
 ## Open questions about the spec
-None.
+- **Is a warning in the README enough for a library's own search, when the library has a second copy of this package?** Its `collect_groups` answers that copy's `Config`. Stet lets this copy neither call it nor see that it's there, so it can't be a compile error either, unless the type hides or skips a field. The type is searched as if it had no search of its own. So a group that only that search knows of, as in a table's column, is accepted unchecked, which falls short of rule 10.
 
 ## Rules that must always hold
 1. If my configuration is accepted, each of its scoped groups has a zone, and every boundary of that zone filters it.
@@ -13,6 +13,7 @@ None.
 7. A refusal's runs cover every address of a pool that leaks or has no zone, once for each boundary that it leaks through, and no address that's sound.
 8. If I copy what a leak's wording gives into that boundary's filters, that leak is gone.
 9. A path is written the same way whether its problem has one address or many.
+10. A group or pool from another copy of this package is never accepted unchecked.
 
 ## Other rules
 - A scoped group that no zone owns is refused. That problem has no boundary to name.
@@ -24,6 +25,7 @@ None.
 - Text with a leading zero in a number isn't read, and nor is a prefix with bits set past its length. A lone address is read as a /32.
 - A pool is read as `first-last`, a prefix or a lone address, with no spaces. Its last address is never below its first. It's printed as `first-last`, or as the lone address if it has only one. That goes for JSON and a map's key too, but not for a problem's wording.
 - A `Prefix` in a configuration isn't checked, so a configuration can carry its own zones.
+- A type is a second copy's if its module is called `groupscope`, and either it's read from text or its package's name starts with `groupscope`.
 - A pool is found wherever a group would be, by the same path, and is listed whole. A group is listed as a pool of one address.
 - Problems come in the order of the fields. A field's runs that have no zone come first, and then its leaks, in the order of the zones and then the boundaries. Within each of those, the lowest run comes first.
 - Each run is as long as it can be, but runs of different fields, zones or boundaries are never joined. Names needn't be unique.

@@ -81,7 +81,7 @@ It can't point out two other things. If you write a `Field` as JSON, its `group`
 
 **Nor is a `Group` in a column of a `table`,** such as `table Channel | group: Group { … }`, until you give the table a `collect_groups`. Stet shows a table to a package as a plain variant with no columns, so there's no error to warn you.
 
-The search goes through `data` records, variants, tuples, optionals, lists, arrays, sets, deques, a map's keys and values, boxes, and refined or distinct types. Numbers, text, times, paths, URLs and hosts can sit beside the groups. Apart from a table, a type that it can't see into is a compile error, so that no group is passed over silently. Import `Config`, and add a line beside your type:
+The search goes through `data` records, variants, tuples, optionals, lists, arrays, sets, deques, a map's keys and values, boxes, and refined or distinct types. Numbers, text, times, paths, URLs and hosts can sit beside the groups. Apart from a table, a type that it can't see into is a compile error, so that its groups aren't passed over silently. Import `Config`, and add a line beside your type:
 
 | For | Write |
 |-|-|
@@ -91,6 +91,21 @@ The search goes through `data` records, variants, tuples, optionals, lists, arra
 | A table with a column that holds groups | Its own `collect_groups`, as at the end of tests/own_search.tests |
 
 A map's key goes into the path, and so into a refusal and any log of it. So don't key groups by a secret. The key's type has to be printable, which rules out a bare optional or bytes until you wrap it in a record.
+
+## If a library has its own copy of this package
+Your program has a second copy if a library added this package under another name, such as `mc/groupscope`, or if you added the library `--with-its net/groupscope`.
+
+That copy's `Group` and `Pool` are found and checked like any other, wherever your configuration holds them, and its `Prefix` isn't checked. They're known by their module, `groupscope`, so a record of yours that's just called `Group` or `Pool` is searched as any record is. A fork that renames the module isn't known as a copy.
+
+Two things from a second copy are compile errors, whose message says so:
+- A `Group`, `Pool` or `Prefix` from a version that gives it other fields.
+- A library's type that has private or skipped fields, since its `is Config` line is only for its own copy.
+
+**A `collect_groups` that the library wrote for its own copy isn't run, and nothing can warn you.** Its type is searched by its fields instead. So an address that only that search would report, such as a table's column or the rest of a pool that it works out, is accepted unchecked.
+
+The cure for all three is to have one copy: have the program and its libraries add the same version, under the same name. If you can't, wrap the library's type in a distinct type with a `collect_groups` of your own.
+
+It's the copy whose `check_config` you call that does the search, and older versions pass over another copy's groups.
 
 ## What's proved
 **The rule**
@@ -106,6 +121,7 @@ A map's key goes into the path, and so into a refusal and any log of it. So don'
 - It finds each group and pool, whole, in order and with its path, and nothing else. That's proved for optionals, lists, sets, deques and maps of any size, given that their items are searched correctly.
 - For records, variants, tuples, wrappers and arrays, the same is proved only for this package's sample types. To prove it for yours, see below.
 - One sample is a tree of sections, of any depth, with groups in each kind of holder and pools in a record and a list (proved.stet). It's accepted exactly when all of its addresses keep the rule.
+- Another sample has groups, a pool and a prefix from two second copies (test/second_copy.sh). It's accepted exactly when its groups and its pool keep the rule.
 
 **Text**
 - `Group.parse` reads exactly the dotted decimal spelling of an address, and `Prefix.parse` exactly that of a prefix, or a lone address as a /32. `Pool.parse` reads exactly a prefix, a lone address, or two addresses joined by `-` of which the second isn't lower. None of them panics. Groups and prefixes are printed in the same spelling, and a pool as `first-last` or as its only address.
@@ -126,12 +142,13 @@ fn check_station(station: Station, zones: [Zone]) {
 
 These gaps remain even then:
 - No proof covers a group in a table's column, or in a field that you `skip`. The search doesn't look there, so such a group is accepted unchecked. The plain types in standard_types.stet are also taken to hold no group.
+- Your claim doesn't show that a second copy's types are recognized, or their addresses read correctly. Beyond the sample above, that's only tested.
 - A `collect_groups` that you write is trusted to find its own value's groups and pools. The configuration's others are still proved to be found, with their paths, but their order, and that nothing else is found, are only tested. To close this gap, also give your type a `groups_at` that lists what it holds, and prove that the two agree.
 - That a path shows a map's key as the key's own type prints it is only tested.
 - The proofs are about calls that return. A very deep configuration can run out of stack or memory. Memory grows with the square of the depth, to 400 or 500 MB at 10,000 levels.
 
 ### Only tested, or checked at run time
-- A type that the search can't see into doesn't compile (test/hidden_groups.sh).
+- A type that the search can't see into doesn't compile (test/hidden_groups.sh), and nor does a second copy's that it can't read (test/unreadable_copy.sh).
 - A program that adds the package still passes `stet prove`, with wide types, types that hold themselves and a search of its own (test/importer.sh).
 - The wording of a refusal, including how its paths are quoted, that a log gets all of its problems, and the demo are only tested.
 - `Prefix(first, length)` checks at run time that no bit is set past the length, and `Pool(first, last)` that `last` isn't below `first`.

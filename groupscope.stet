@@ -5,7 +5,7 @@ pub module
 
 must be proved
 
-part addresses, notation, walk, standard_types, findings, runs, zones, proofs/reports
+part addresses, notation, walk, copies, standard_types, findings, runs, zones, proofs/reports
 
 import addr
 import net

@@ -8,7 +8,7 @@ part of groupscope
 // There's no block for `every other type`, on purpose. It would take a type whose fields it can't
 // see to hold no group, and a leak would pass unnoticed.
 pub trait Config reads {
-  else "If it's yours and has private fields, write `T is Config \{ may read }` in its module. If it holds no group, the record that has it can leave it out, by `is Config \{ skip field }`."
+  else "If it's yours, and has private fields or skips some for another trait, write `T is Config \{ may read }` in its module. If it holds no group, the record that has it can leave it out, by `is Config \{ skip field }`. If it or its `Config` comes from a second copy of groupscope, have the program and its libraries add the same version, under the same name."
 
   // Adds each Group and Pool in this value to `found`. `path` is where the value is in the
   // configuration.
@@ -19,6 +19,11 @@ pub trait Config reads {
   // What the value holds, and at which paths. Only proofs use it. A user who writes their own
   // `collect_groups` can leave it out, and then has nothing to prove.
   spec groups_at(self, _path: [u8]) -> [Finding] { [:unknown] }
+
+  // These two are for a second copy's types (copies.stet). `copied_pool` has the addresses of that
+  // copy's Group or Pool, or of the u32 inside one.
+  internal const search_role: Role = :other
+  internal copied_pool(self) -> Pool? uses nothing { none }
 }
 
 // Lists a configuration's groups and pools, scoped or not, in the order that its fields are
@@ -73,7 +78,27 @@ every Leaf is Config {
 pub Prefix is Leaf
 
 every record of Config is Config {
+  search_role = role_of_record<Self>()
+
+  fn copied_pool(self) -> Pool? {
+    if Self.search_role is not :group | :pool { return none }
+
+    var whole: Pool? = none
+    for part in Self {
+      next = try self[part].copied_pool()
+      whole = if whole is some(so_far) { so_far.stretched_to(next) } else { next }
+    }
+
+    whole
+  }
+
   fn collect_groups(self, path: Str, edit found: List<Field>) {
+    if Self.search_role is :prefix { return }
+    if @copied_pool() is some(pool) {
+      found.push(Field { path, pool })
+      return
+    }
+
     spec var done = List<Finding>()
     for part in Self {
       // This lets the proof take one part at a time, however many there are.
@@ -91,6 +116,9 @@ every record of Config is Config {
   }
 
   spec fn groups_at(self, path: [u8]) -> [Finding] {
+    if Self.search_role is :prefix { return [] }
+    if @copied_pool() is some(pool) { return [:pool(path, pool)] }
+
     var all = List<Finding>()
     for part in Self {
       all += self[part].groups_at(dotted(path, label(part.name, part.index)))
@@ -101,7 +129,12 @@ every record of Config is Config {
 }
 
 every variant of Config is Config {
+  search_role = role_of(Self.facts.full_name, Self.facts.has_line<FromText>(), [])
+
   fn collect_groups(self, path: Str, edit found: List<Field>) {
+    // Naming this works it out, which refuses a second copy's address that isn't a record.
+    _ = Self.search_role
+
     match self {
       for case(values) => {
         case_path = named_path(path, case.name)
@@ -143,7 +176,11 @@ every variant of Config is Config {
 
 // A refined or distinct type, a Box or a Frozen.
 every wrapper of Config is Config {
+  search_role = role_of(Self.facts.full_name, Self.facts.has_line<FromText>(), [])
+
   fn collect_groups(self, path: Str, edit found: List<Field>) {
+    _ = Self.search_role  // As in a variant, this is for what it refuses.
+
     for part in Self { self[part].collect_groups(path, edit found) }
   }
 

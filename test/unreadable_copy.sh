@@ -65,13 +65,15 @@ refused_later() {
   refused 'next/groupscope as later' "$1"
 }
 
-refused_later later.Group 'pub data Group { bits: u64 }'
-refused_later later.Group 'pub data Group { bits: u32, count: u32 }'
-refused_later later.Group 'pub type Group { bits: u32 }'
-refused_later later.Group 'pub type Group = v4(u32) | v6(u64, u64)'
-refused_later later.Group 'pub type Group = distinct u32'
+for holder in later.Group 'Map<Text, List<later.Group?>>'; do
+  refused_later "$holder" 'pub data Group { bits: u64 }'
+  refused_later "$holder" 'pub data Group { bits: u32, count: u32 }'
+  refused_later "$holder" 'pub type Group { bits: u32 }'
+  refused_later "$holder" 'pub type Group = v4(u32) | v6(u64, u64)'
+  refused_later "$holder" 'pub type Group = distinct u32'
+done
+
 refused_later 'later.Group<u64>' 'pub data Group<Bits> { bits: Bits }'
-refused_later 'Map<Text, List<later.Group?>>' 'pub data Group { bits: u64 }'
 
 group='pub data Group { bits: u32 }'
 refused_later later.Pool "$group" 'pub data Pool { first: Group, count: u32 }'
