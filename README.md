@@ -64,6 +64,35 @@ The station may also have a list of pools. With `"pools": ["239.1.0.10-239.1.0.2
 
     field "pools[1]": groups 239.1.128.0/17 leak out of zone campus through boundary lab1
 
+## Logging a refusal
+A log gets all of a refusal's problems if `main` fails with the `Refused` itself, or if you write `Log.line("{refused}")`.
+
+**Inside a value of your own, a log cuts it at 1,000 bytes,** which is about 14 problems. That's Stet's limit on any variant, record or `Text` in a log, and a package can't lift it. To log every problem, give your failure a `text` that returns a `LogLine`. This program logs all 100:
+
+```stet
+import net/groupscope { Group, Refused }
+
+data Station { groups: List<Group> }
+type StartError = bad_config(Refused) | no_network
+
+StartError is Shown {
+  // If this returned a Text, it would still be cut.
+  fn text(self) -> LogLine {
+    match self {
+      :bad_config(refused) => "bad configuration: {refused}"
+      :no_network => "no network"
+    }
+  }
+}
+
+fn main() {
+  station = Station { groups: List.filled_by(100, n => Group(239, 9, 0, u8(n))) }
+  groupscope.check_config(station, []) catch refused { fail StartError.bad_config(refused) }
+}
+```
+
+If another failure holds that one, it needs such a `text` too.
+
 ## If you imported it before it had pools
 A program that just calls `check_config` and prints the refusal needs no change. But `Field` now has a `pool` in place of its `group`, so that no code can take a run for a single address. The compiler points out each place:
 
@@ -150,7 +179,7 @@ These gaps remain even then:
 ### Only tested, or checked at run time
 - A type that the search can't see into doesn't compile (test/hidden_groups.sh), and nor does a second copy's that it can't read (test/unreadable_copy.sh).
 - A program that adds the package still passes `stet prove`, with wide types, types that hold themselves and a search of its own (test/importer.sh).
-- The wording of a refusal, including how its paths are quoted, that a log gets all of its problems, and the demo are only tested.
+- The wording of a refusal, including how its paths are quoted, that a log gets all of its problems in the ways shown above (test/own_failure.sh runs that program), and the demo are only tested.
 - `Prefix(first, length)` checks at run time that no bit is set past the length, and `Pool(first, last)` that `last` isn't below `first`.
 - That a check's time doesn't grow with a pool's size is only tested (test/large.stet), and its memory was only measured by hand.
 

@@ -146,7 +146,8 @@ pub proof fn pasting_stops_just_the_run(run: Pool, boundary: Boundary, mended: B
 }
 
 // It's all one line, since a failure that reaches the end of main is logged as one. It's a LogLine,
-// since a log would cut a Text at 1,000 bytes, and the later problems would go unnamed.
+// since a log would cut a Text at 1,000 bytes, and the later problems would go unnamed. A log still
+// cuts a user's value that holds this one, unless that's worded as a LogLine too (README.md).
 pub Refused is Shown {
   fn text(self) -> LogLine { joined(@problems) }
 }

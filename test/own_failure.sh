@@ -1,5 +1,5 @@
 #!/bin/sh
-# A program that ends with a failure of its own, which holds a refusal, has to log every problem.
+# Runs README.md's program that ends with a failure of its own, which has to log every problem.
 set -eu
 
 package=$PWD
@@ -11,17 +11,8 @@ stet new . tool empty
 rm -f src/*
 stet add "$package" net/groupscope
 
-cat > src/main.stet <<'END'
-import net/groupscope { Group, Refused }
-
-data Station { groups: List<Group> }
-type StartError = bad_config(Refused) | no_network
-
-fn main() {
-  station = Station { groups: List.filled_by(100, n => Group(239, 9, 0, u8(n))) }
-  groupscope.check_config(station, []) catch refused { fail StartError.bad_config(refused) }
-}
-END
+sed -n '/^## Logging a refusal/,/^```$/p' "$package/README.md" | sed '1,/^```stet$/d; $d' \
+  > src/main.stet
 
 # Runs the program, and writes the whole problems that it logs to a file, one on each line.
 log_problems() {
@@ -41,5 +32,14 @@ done > expected
 log_problems
 if ! cmp -s expected logged; then
   echo "The log should have all 100 problems, and has $(wc -l < logged)."
+  exit 1
+fi
+
+# Without the line for Shown, Stet cuts the failure where README.md says that it does.
+sed '/^StartError is Shown/,/^}/d' src/main.stet > plain
+mv plain src/main.stet
+log_problems
+if ! head -n 14 expected | cmp -s - logged; then
+  echo "A plain failure should be cut after 14 problems, and has $(wc -l < logged)."
   exit 1
 fi
