@@ -1,0 +1,56 @@
+// How a problem words a path that's too long to be shown whole.
+import groupscope { Boundary, Config, Group, Pool, Prefix, Problem, Zone, check_config }
+
+const stray = Group(239, 9, 0, 1)
+
+fn problems(config: any Config, zones: [Zone]) -> List<Problem> {
+  check_config(config, zones) catch refused { return refused.problems }
+  []
+}
+
+data Site { main: Group, backup: Group }
+data Fleet { sites: Map<Text, Site> }
+
+fn site_problems(key: Text) -> List<Problem> {
+  problems(Fleet { sites: Map.of_pairs([(key, Site { main: stray, backup: stray })]) }, [])
+}
+
+fn stray_at(path: Str) -> Text {
+  "field \"{path}\": group 239.9.0.1 is scoped, but no zone owns it"
+}
+
+test "the fields under a long key are told apart" {
+  start = "sites[{"a".repeat(474)}..."
+  expect site_problems("a".repeat(2000)).map(problem => "{problem}")
+    == [stray_at("{start}{"a".repeat(474)}].main"), stray_at("{start}{"a".repeat(472)}].backup")]
+}
+
+test "a path of 1,000 bytes is whole, and the problem has all of a longer one" {
+  key = "a".repeat(988)
+  found = site_problems(key)
+  expect found.map(problem => "{problem}") == [
+    stray_at("sites[{key}].main"),
+    stray_at("sites[{"a".repeat(474)}...{"a".repeat(472)}].backup"),
+  ]
+
+  expect found[1] is :no_zone(field) and field.path == "sites[{key}].backup"
+}
+
+test "a character that a cut would split is left out" {
+  expect "{site_problems("a{"é".repeat(1000)}")[0]}"
+    == stray_at("sites[a{"é".repeat(236)}...{"é".repeat(237)}].main")
+}
+
+data Section { video: Pool?, next: Box<Section>? }
+
+test "a field that's 300 sections deep keeps its name" {
+  prefix = Prefix(Group(239, 1, 0, 0), 16)
+  lab = Boundary { name: "lab1", filters: [Prefix(Group(239, 1, 0, 0), 17)] }
+  var section = Section { video: prefix.to_pool(), next: none }
+  for _ in 0..300 { section = Section { video: none, next: Box.of(section) } }
+
+  path = "{"next.".repeat(96)}...{"next.".repeat(95)}video"
+  found = problems(section, [Zone { name: "campus", prefix, boundaries: [lab] }])
+  expect found.map(problem => "{problem}")
+    == ["field \"{path}\": groups 239.1.128.0/17 leak out of zone campus through boundary lab1"]
+}
