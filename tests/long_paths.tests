@@ -1,5 +1,7 @@
 // How a problem words a path that's too long to be shown whole.
-import groupscope { Boundary, Config, Group, Pool, Prefix, Problem, Zone, check_config }
+import groupscope {
+  Boundary, Config, Field, Group, Leak, Pool, Prefix, Problem, Zone, check_config,
+}
 
 const stray = Group(239, 9, 0, 1)
 
@@ -53,4 +55,40 @@ test "a field that's 300 sections deep keeps its name" {
   found = problems(section, [Zone { name: "campus", prefix, boundaries: [lab] }])
   expect found.map(problem => "{problem}")
     == ["field \"{path}\": groups 239.1.128.0/17 leak out of zone campus through boundary lab1"]
+}
+
+// The rule in NOTES.md, one character at a time.
+fn shortened_by_hand(path: Str) -> Text {
+  if path.size <= 1000 { return path }
+
+  var start = "", end = "", at = 0
+  for letter in path.chars {
+    if at >= path.size - 480 { end.push_char(letter) }
+    at += letter.utf8_size()
+    if at <= 480 { start.push_char(letter) }
+  }
+
+  "{start}...{end}"
+}
+
+// One problem of each wording.
+fn problems_at(path: Str) -> List<Problem> {
+  [stray.to_pool(), Prefix(Group(239, 9, 0, 0), 16).to_pool()].flat_map(pool => {
+    field = Field { path, pool }
+    [Problem.no_zone(field), Problem.leak(Leak { field, zone: "campus", boundary: "wan0" })].list()
+  })
+}
+
+test "every wording shows how any path starts and ends" (start: Text, filler: Char, end: Text) {
+  // A character that's escaped takes more room in the wording than in the path.
+  middle = "{each(filler, '\n', '€', '😀')}".repeat(each(0, 250, 333, 500, 999, 1000, 5000))
+  path = "{start}{middle}{end}"
+  expected: LogLine = "field {shortened_by_hand(path)}: group"
+  for problem in problems_at(path) { expect "{problem}".starts_with("{expected}") }
+}
+
+test "paths that only differ at one end are never worded alike" (filler: Char) {
+  middle = "{each(filler, '\n', '"')}".repeat(each(479, 999, 1000, 5000))
+  paths = ["a{middle}a", "a{middle}b", "b{middle}a"]
+  expect Set.of(paths.flat_map(path => problems_at(path)).map(problem => "{problem}")).size == 12
 }
