@@ -14,6 +14,7 @@
 8. If I copy what a leak's wording gives into that boundary's filters, that leak is gone.
 9. A path is written the same way whether its problem has one address or many.
 10. A group or pool from another copy of this package is never accepted unchecked.
+11. However long a path is, a problem's wording shows how it starts and how it ends.
 
 ## Other rules
 - A scoped group that no zone owns is refused. That problem has no boundary to name.
@@ -33,4 +34,5 @@
 - The list that a user's `collect_groups` is given has none of the groups from other fields, items or entries.
 - A path has `.name` for a field or a variant's case, `.0` for a part with no name, `[2]` for a position from 0, `[east]` for a map's value and `.keys[239.1.2.3]` for its key. Optionals, wrappers and a case's only unnamed value add nothing.
 - A problem's wording gives a run of one address as a group, with no /32. It gives a longer run as the fewest prefixes that have exactly its addresses, lowest first, with `, ` between them. There a single address has its /32. The list is never cut.
-- In a problem's wording, a path or a name is in quotes unless it's a plain word, which is 1 to 63 ASCII letters, digits and `- _ . : /`. It's cut after 1,000 bytes, and ends in `...`. The `Problem` itself has all of it.
+- In a problem's wording, a path or a name is in quotes unless it's a plain word, which is 1 to 63 ASCII letters, digits and `- _ . : /`. A zone's or a boundary's name is cut after 1,000 bytes, and ends in `...`. The `Problem` itself has all of it.
+- A path of over 1,000 bytes is worded as its first 480 bytes, `...` and its last 480 bytes, counted before they're escaped. A character that either cut would split is left out.

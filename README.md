@@ -45,6 +45,8 @@ A run is worded as a prefix, which you can paste into the boundary's `filters`, 
 
     field video: groups 239.1.200.0/24, 239.1.201.0/25 leak out of zone campus through boundary lab1
 
+A path of over 1,000 bytes is worded as its two ends, with `...` between them. The problem's `Field` still has all of it.
+
 | Call | What it does |
 |-|-|
 | `check_config(config, zones)` | Fails with `Refused`, whose `problems` has a `:leak` for each run that a boundary lets through, and a `:no_zone` for each scoped run that no zone owns. A problem's `Field` has the `path`, and the run as `pool.first` and `pool.last`. |
@@ -155,6 +157,7 @@ It's the copy whose `check_config` you call that does the search, and older vers
 **Text**
 - `Group.parse` reads exactly the dotted decimal spelling of an address, and `Prefix.parse` exactly that of a prefix, or a lone address as a /32. `Pool.parse` reads exactly a prefix, a lone address, or two addresses joined by `-` of which the second isn't lower. None of them panics. Groups and prefixes are printed in the same spelling, and a pool as `first-last` or as its only address.
 - The prefixes that a run is split into have exactly its addresses, each once, lowest first. So as a boundary's filters they stop all of the run, and nothing else. A run that's exactly one prefix gives just that one. That they're the fewest, and that a problem's wording shows them, are only tested.
+- Shortening a path leaves one of up to 1,000 bytes whole. A longer one then fits in 1,000, and starts and ends with the whole characters of its first and last 480 bytes. The `...` between them, and that a problem's wording shows all this, are only tested.
 
 ### Where the proofs stop
 **The search isn't proved for your own types until you ask.** They're searched by the same code as the samples, but Stet proves that code for one type at a time, and only where a claim relies on it. Passing `stet prove` or `stet release` isn't enough. Put a claim on your call, and `stet prove` then proves the search of your types too, which takes some seconds if they have hundreds of fields:

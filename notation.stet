@@ -114,17 +114,26 @@ pub Problem is Shown {
   fn text(self) -> LogLine {
     match self {
       :leak(Leak { field, zone, boundary }) => if field.pool.first == field.pool.last {
-        "field {field.path}: group {field.pool} leaks out of zone {zone} through boundary {boundary}"
+        "field {shortened(field.path)}: group {field.pool} leaks out of zone {zone} through boundary {boundary}"
       } else {
-        "field {field.path}: {as_prefixes(field.pool)} leak out of zone {zone} through boundary {boundary}"
+        "field {shortened(field.path)}: {as_prefixes(field.pool)} leak out of zone {zone} through boundary {boundary}"
       }
       :no_zone(field) => if field.pool.first == field.pool.last {
-        "field {field.path}: group {field.pool} is scoped, but no zone owns it"
+        "field {shortened(field.path)}: group {field.pool} is scoped, but no zone owns it"
       } else {
-        "field {field.path}: {as_prefixes(field.pool)} are scoped, but no zone owns them"
+        "field {shortened(field.path)}: {as_prefixes(field.pool)} are scoped, but no zone owns them"
       }
     }
   }
+}
+
+// A LogLine would keep just the first 1,000 bytes of a path, but its field's name is at the end.
+fn shortened(path: Str) -> Text {
+  claim result.size <= 1000
+  claim if path.size <= 1000 { result == path }
+  claim result.starts_with(path.first_bytes(480)), result.ends_with(path.last_bytes(480))
+
+  if path.size <= 1000 { path } else { "{path.first_bytes(480)}...{path.last_bytes(480)}" }
 }
 
 // Words a run so that it can be pasted into a boundary's filters. One prefix round the whole run

@@ -126,10 +126,14 @@ test "a log gets all of a long refusal, as it does when main fails" {
 // The limit is the one that a LogLine puts on any text in it. The Problem itself has all of it.
 test "a path or a name is printed whole up to 1,000 bytes, and is then marked as cut" {
   name = "a".repeat(1000)
-  (given, shown) = each((name, "\"{name}\""), ("{name}z", "\"{name}...\""))
+  (given, path, shown) = each(
+    (name, "\"{name}\"", "\"{name}\""),
+    ("{name}z", "\"{name[..480]}...{name[..479]}z\"", "\"{name}...\""),
+  )
+
   field = Field { path: given, pool: Group(239, 1, 2, 3).to_pool() }
   expect "{Problem.leak(Leak { field, zone: given, boundary: given })}"
-    == "field {shown}: group 239.1.2.3 leaks out of zone {shown} through boundary {shown}"
+    == "field {path}: group 239.1.2.3 leaks out of zone {shown} through boundary {shown}"
 }
 
 test "a run's path is quoted, escaped and cut just as a group's is" {
@@ -140,7 +144,7 @@ test "a run's path is quoted, escaped and cut just as a group's is" {
     ("feeds[0].group", `"feeds[0].group"`),
     ("", `""`),
     ("a\n\"b", `"a\x0a\x22b"`),
-    ("{long}z", "\"{long}...\""),
+    ("{long}z", "\"{long[..480]}...{long[..479]}z\""),
   )
 
   lone = Field { path, pool: Group(239, 9, 0, 0).to_pool() }
