@@ -1,8 +1,7 @@
-fn pool(text: Str) -> Pool { Pool.parse(text) else panic("{text} isn't a pool") }
+import ./tests/helpers { pool }
 
 fn outside(text: Str, prefixes: [Str]) -> List<Text> {
-  parsed = prefixes.map(each => Prefix.parse(each) else panic("{each} isn't a prefix"))
-  pool(text).runs_outside(parsed).map(run => "{run}")
+  pool(text).runs_outside(prefixes.map(each => helpers.prefix(each))).map(run => "{run}")
 }
 
 test "two pools overlap if they share even one address" {

@@ -1,19 +1,6 @@
-fn prefix(text: Str) -> Prefix { Prefix.parse(text) else panic("{text} isn't a prefix") }
-
-fn boundary(name: Str, filters: [Str]) -> Boundary {
-  Boundary { name, filters: filters.map(text => prefix(text)) }
-}
-
-fn zone(name: Str, owned: Str, take boundaries: List<Boundary>) -> Zone {
-  Zone { name, prefix: prefix(owned), boundaries }
-}
+import ./tests/helpers { boundary, field_problems, pool, zone }
 
 fn leak(field: Field, zone: Str, boundary: Str) -> Problem { :leak(Leak { field, zone, boundary }) }
-
-fn refusals(fields: [Field], zones: [Zone]) -> List<Problem> {
-  check_fields(fields, zones) catch refused { return refused.problems }
-  []
-}
 
 const video = Field { path: "video", pool: Group(239, 1, 2, 3).to_pool() }
 const audio = Field { path: "audio", pool: Group(239, 1, 200, 3).to_pool() }
@@ -28,7 +15,7 @@ test "each boundary that lets a group through is named, in order" {
   wan = boundary("wan", ["239.0.0.0/8"])
   lab = boundary("lab", ["239.1.0.0/17"])
   guest = boundary("guest", [])
-  expect refusals([video, audio], [zone("campus", "239.1.0.0/16", [wan, lab, guest])]) == [
+  expect field_problems([video, audio], [zone("campus", "239.1.0.0/16", [wan, lab, guest])]) == [
     leak(video, "campus", "guest"),
     leak(audio, "campus", "lab"),
     leak(audio, "campus", "guest"),
@@ -45,7 +32,7 @@ test "problems come in the order of the fields, then the zones, then the boundar
     zone("east", "239.0.0.0/15", [boundary("guest", [])]),
   ]
 
-  expect refusals([video, stray, audio], zones) == [
+  expect field_problems([video, stray, audio], zones) == [
     leak(video, "north", "wan"),
     leak(video, "north", "dsl"),
     leak(video, "west", "lab"),
@@ -60,7 +47,8 @@ test "problems come in the order of the fields, then the zones, then the boundar
 test "fields, zones and boundaries that share a name are each counted" {
   sealed = boundary("wan", ["239.0.0.0/8"])
   campus = zone("campus", "239.1.0.0/16", [sealed, boundary("wan", []), boundary("wan", [])])
-  expect refusals([video, video], [campus, campus]) == List.filled(8, leak(video, "campus", "wan"))
+  expect field_problems([video, video], [campus, campus])
+    == List.filled(8, leak(video, "campus", "wan"))
 }
 
 test "another zone's open boundary doesn't count" {
@@ -69,15 +57,15 @@ test "another zone's open boundary doesn't count" {
 }
 
 test "a scoped group that no zone owns is refused" {
-  expect refusals([video], []) == [:no_zone(video)]
-  expect refusals([video], [zone("branch", "239.2.0.0/16", [])]) == [:no_zone(video)]
+  expect field_problems([video], []) == [:no_zone(video)]
+  expect field_problems([video], [zone("branch", "239.2.0.0/16", [])]) == [:no_zone(video)]
 }
 
 test "a sealed zone doesn't excuse a wider, equal or narrower one that leaks" {
   campus = zone("campus", "239.1.0.0/16", [boundary("wan", ["239.0.0.0/8"])])
   open = zone("open", each("0.0.0.0/0", "239.1.0.0/16", "239.1.2.0/24"), [boundary("gap", [])])
-  expect refusals([video], [campus, open]) == [leak(video, "open", "gap")]
-  expect refusals([video], [open, campus]) == [leak(video, "open", "gap")]
+  expect field_problems([video], [campus, open]) == [leak(video, "open", "gap")]
+  expect field_problems([video], [open, campus]) == [leak(video, "open", "gap")]
 }
 
 test "nothing leaks from a zone with no boundaries" {
@@ -93,13 +81,11 @@ test "an address outside the block is accepted, even in a zone that filters noth
   )
 }
 
-fn video_pool(text: Str) -> Field {
-  Field { path: "video", pool: Pool.parse(text) else panic("{text} isn't a pool") }
-}
+fn video_pool(text: Str) -> Field { Field { path: "video", pool: pool(text) } }
 
 test "each problem of a pool holds its own run, and those with no zone come first" {
   campus = zone("campus", "239.1.0.0/16", [boundary("lab", ["239.1.64.0/18"])])
-  expect refusals([video_pool("239.0.255.0-239.2.0.0")], [campus]) == [
+  expect field_problems([video_pool("239.0.255.0-239.2.0.0")], [campus]) == [
     :no_zone(video_pool("239.0.255.0/24")),
     :no_zone(video_pool("239.2.0.0")),
     leak(video_pool("239.1.0.0/18"), "campus", "lab"),
@@ -113,10 +99,10 @@ test "runs that touch aren't joined across fields, zones or boundaries of the sa
   open = boundary("wan", [])
   halves = [boundary("wan", ["239.1.1.0/24"]), boundary("wan", ["239.1.0.0/24"])]
   expected = [leak(low, "campus", "wan"), leak(high, "campus", "wan")]
-  expect refusals([low, high], []) == [:no_zone(low), :no_zone(high)]
-  expect refusals([low, high], [zone("campus", "239.1.0.0/16", [open])]) == expected
-  expect refusals([both], [zone("campus", "239.1.0.0/16", halves.list())]) == expected
-  expect refusals(
+  expect field_problems([low, high], []) == [:no_zone(low), :no_zone(high)]
+  expect field_problems([low, high], [zone("campus", "239.1.0.0/16", [open])]) == expected
+  expect field_problems([both], [zone("campus", "239.1.0.0/16", halves.list())]) == expected
+  expect field_problems(
     [both],
     [zone("campus", "239.1.0.0/24", [open]), zone("campus", "239.1.1.0/24", [open])],
   ) == expected

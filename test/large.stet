@@ -22,7 +22,8 @@ fn site_of(site: u8) -> Site {
   }
 }
 
-fn problems(config: any Config, zones: [Zone]) -> List<Text> {
+// tests/helpers.tests has this too, but only a test can import it from there.
+fn worded_problems(config: any Config, zones: [Zone]) -> List<Text> {
   groupscope.check_config(config, zones) catch refused {
     return refused.problems.map(problem => "{problem}")
   }
@@ -33,13 +34,13 @@ fn problems(config: any Config, zones: [Zone]) -> List<Text> {
 fn check_pools(zones: [Zone], expected: [Text]) {
   pooled = Pooled { pools: List.filled(100, Prefix(Group(239, 0, 0, 0), 8).to_pool()) }
   start = Clock.monotonic()
-  if problems(pooled, zones) != expected { panic("the pools got the wrong answer") }
+  if worded_problems(pooled, zones) != expected { panic("the pools got the wrong answer") }
   if Clock.monotonic() - start > 10s { panic("the pools took over 10 seconds") }
 }
 
 fn check_longest_wording() {
   ragged = Pool(Group(239, 0, 0, 1), Group(239, 255, 255, 254))
-  lines = problems(Pooled { pools: List.filled(10_000, ragged) }, [])
+  lines = worded_problems(Pooled { pools: List.filled(10_000, ragged) }, [])
   if lines.size != 10_000 or lines.any(line => line.count("/") != 46) {
     panic("a run wasn't worded as its 46 prefixes")
   }
@@ -48,7 +49,7 @@ fn check_longest_wording() {
 fn main() {
   fleet = Fleet { sites: List.filled_by(256, n => site_of(u8(n))) }
   var zones = List.filled_by(256, n => zone_of(u8(n)))
-  if not problems(fleet, zones).is_empty() { panic("a sealed network was refused") }
+  if not worded_problems(fleet, zones).is_empty() { panic("a sealed network was refused") }
   check_pools(zones, [])
 
   zones[255].boundaries[15].filters.clear()
@@ -57,7 +58,7 @@ fn main() {
     "field \"{path}\": group 239.255.0.{n} leaks out of zone site255 through boundary eth15"
   })
 
-  if problems(fleet, zones) != expected {
+  if worded_problems(fleet, zones) != expected {
     panic("the one open boundary wasn't reported for each of its groups")
   }
 

@@ -1,20 +1,12 @@
 // How a problem words a path that's too long to be shown whole.
-import groupscope {
-  Boundary, Config, Field, Group, Leak, Pool, Prefix, Problem, Zone, check_config,
-}
-
-const stray = Group(239, 9, 0, 1)
-
-fn problems(config: any Config, zones: [Zone]) -> List<Problem> {
-  check_config(config, zones) catch refused { return refused.problems }
-  []
-}
+import groupscope { Boundary, Field, Group, Leak, Pool, Prefix, Problem, Zone }
+import ./helpers { config_problems, stray }
 
 data Site { main: Group, backup: Group }
 data Fleet { sites: Map<Text, Site> }
 
 fn site_problems(key: Text) -> List<Problem> {
-  problems(Fleet { sites: Map.of_pairs([(key, Site { main: stray, backup: stray })]) }, [])
+  config_problems(Fleet { sites: Map.of_pairs([(key, Site { main: stray, backup: stray })]) }, [])
 }
 
 fn stray_at(path: Str) -> Text {
@@ -52,7 +44,7 @@ test "a field that's 300 sections deep keeps its name" {
   for _ in 0..300 { section = Section { video: none, next: Box.of(section) } }
 
   path = "{"next.".repeat(96)}...{"next.".repeat(95)}video"
-  found = problems(section, [Zone { name: "campus", prefix, boundaries: [lab] }])
+  found = config_problems(section, [Zone { name: "campus", prefix, boundaries: [lab] }])
   expect found.map(problem => "{problem}")
     == ["field \"{path}\": groups 239.1.128.0/17 leak out of zone campus through boundary lab1"]
 }

@@ -1,7 +1,6 @@
 // Types whose `collect_groups` a user wrote.
 import groupscope { Config, Field, Group, Pool, Refused, check_config, find_groups }
-
-const stray = Group(239, 9, 0, 1)
+import ./helpers { stray }
 
 // Its search sets the list, where it should add to it.
 type Packed { words: List<u32> }

@@ -1,5 +1,6 @@
 // Compares the check of a pool, and its wording, with a model that looks at each address in turn.
-import groupscope { Boundary, Field, Group, Leak, Pool, Prefix, Problem, Zone, check_config }
+import groupscope { Boundary, Field, Group, Leak, Pool, Prefix, Problem, Zone }
+import ./helpers { config_problems }
 
 // Everything is drawn from 32 addresses, so that pools, zones and filters often overlap.
 type Offset = Int where 0 <= it < 32
@@ -62,22 +63,17 @@ fn model(pool: Pool, zones: [Zone]) -> List<Problem> {
   problems
 }
 
-fn problems_in(config: any groupscope.Config, zones: [Zone]) -> List<Problem> {
-  check_config(config, zones) catch refused { return refused.problems }
-  []
-}
-
 test "a pool is judged as its addresses would be" (a: Offset, b: Offset, sites: List<Site>) {
   // The addresses are inside the scoped block, and then across each of its edges.
   for base in [0xef01_0000, 0xef00_0000 - 8, 0xf000_0000 - 24] {
     zones = zones_of(base, sites)
     first = base + min(a, b)
     pool = Pool(group_at(first), group_at(base + max(a, b)))
-    problems = problems_in(pool, zones)
+    problems = config_problems(pool, zones)
     expect problems == model(pool, zones)
 
     listed = List.filled_by((a - b).abs() + 1, n => group_at(first + n))
-    expect problems.is_empty() == problems_in(listed, zones).is_empty()
+    expect problems.is_empty() == config_problems(listed, zones).is_empty()
   }
 }
 
@@ -105,7 +101,7 @@ test "pasting a leak's wording ends that leak alone" (a: Offset, b: Offset, site
   base = 0xef01_0000
   zones = zones_of(base, sites)
   pool = Pool(group_at(base + min(a, b)), group_at(base + max(a, b)))
-  problems = problems_in(pool, zones)
+  problems = config_problems(pool, zones)
   for problem in problems {
     :leak(leak) = problem else continue
     var mended = copy zones
@@ -113,6 +109,6 @@ test "pasting a leak's wording ends that leak alone" (a: Offset, b: Offset, site
     edit boundary = zone.boundaries.first_where(boundary => boundary.name == leak.boundary)
       else panic("no such boundary")
     boundary.filters.append(copied(problem))
-    expect problems_in(pool, mended) == problems.filter(other => other != problem)
+    expect config_problems(pool, mended) == problems.filter(other => other != problem)
   }
 }

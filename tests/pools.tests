@@ -1,31 +1,6 @@
 // The cases from the tickets for pools, and for wording their runs as prefixes.
-import groupscope {
-  Boundary, Config, Group, Pool, Prefix, Zone, check_config, check_fields, find_groups,
-}
-
-fn pool(text: Str) -> Pool { Pool.parse(text) else panic("{text} isn't a pool") }
-
-fn prefix(text: Str) -> Prefix { Prefix.parse(text) else panic("{text} isn't a prefix") }
-
-fn boundary(name: Str, filters: [Str]) -> Boundary {
-  Boundary { name, filters: filters.map(text => prefix(text)) }
-}
-
-fn zone(name: Str, owned: Str, take boundaries: List<Boundary>) -> Zone {
-  Zone { name, prefix: prefix(owned), boundaries }
-}
-
-fn campus() -> Zone {
-  zone("campus", "239.1.0.0/16", [
-    boundary("wan0", ["239.0.0.0/8"]),
-    boundary("lab1", ["239.1.0.0/17"]),
-  ])
-}
-
-fn refusal(config: any Config, zones: [Zone]) -> List<Text> {
-  check_config(config, zones) catch refused { return refused.problems.map(problem => "{problem}") }
-  []
-}
+import groupscope { Group, Pool, Prefix, Zone, check_config, check_fields, find_groups }
+import ./helpers { boundary, campus, pool, prefix, worded_problems, zone }
 
 data Service { video: Pool }
 
@@ -33,11 +8,11 @@ fn video(text: Str) -> Service { Service { video: pool(text) } }
 
 test "only the part of a pool that's past the filter leaks" {
   check_config(video("239.1.0.0/17"), [campus()])
-  expect refusal(video("239.1.0.0/16"), [campus()])
+  expect worded_problems(video("239.1.0.0/16"), [campus()])
     == [`field video: groups 239.1.128.0/17 leak out of zone campus through boundary lab1`]
-  expect refusal(video("239.1.127.250-239.1.128.0"), [campus()])
+  expect worded_problems(video("239.1.127.250-239.1.128.0"), [campus()])
     == [`field video: group 239.1.128.0 leaks out of zone campus through boundary lab1`]
-  expect refusal(video("239.1.127.250-239.1.128.1"), [campus()])
+  expect worded_problems(video("239.1.127.250-239.1.128.1"), [campus()])
     == [`field video: groups 239.1.128.0/31 leak out of zone campus through boundary lab1`]
 }
 
@@ -52,7 +27,7 @@ test "a run that's worded as a prefix is still read and printed as a range" {
 fn studio(filters: [Str]) -> Zone { zone("studio", "239.2.0.0/24", [boundary("up", filters)]) }
 
 test "a pool is accepted once its leaks' prefixes are added to the filters" {
-  expect refusal(video("239.2.0.0/24"), [studio(["239.2.0.64/26"])]) == [
+  expect worded_problems(video("239.2.0.0/24"), [studio(["239.2.0.64/26"])]) == [
     `field video: groups 239.2.0.0/26 leak out of zone studio through boundary up`,
     `field video: groups 239.2.0.128/25 leak out of zone studio through boundary up`,
   ]
@@ -62,13 +37,13 @@ test "a pool is accepted once its leaks' prefixes are added to the filters" {
 // The narrowest prefix round this run is 239.2.0.0/24, whose other addresses are all filtered.
 test "a run that isn't one prefix is worded without the sound addresses round it" {
   filters = ["239.2.0.0/26", "239.2.0.192/26"]
-  expect refusal(video("239.2.0.0/24"), [studio(filters)]) == [
+  expect worded_problems(video("239.2.0.0/24"), [studio(filters)]) == [
     `field video: groups 239.2.0.64/26, 239.2.0.128/26 leak out of zone studio through boundary up`,
   ]
 }
 
 test "nor does a run with no zone take in a zone beside it" {
-  expect refusal(video("239.0.0.0/14"), [zone("low", "239.0.0.0/16", [])])
+  expect worded_problems(video("239.0.0.0/14"), [zone("low", "239.0.0.0/16", [])])
     == [`field video: groups 239.1.0.0/16, 239.2.0.0/15 are scoped, but no zone owns them`]
 }
 
@@ -77,7 +52,7 @@ test "filters can cover a pool between them, overlapping and in any order" {
   check_config(service, [
     studio(["239.2.0.128/25", "239.2.0.0/26", "239.2.0.64/26", "239.2.0.16/28"]),
   ])
-  expect refusal(service, [studio(["239.2.0.100", "239.2.0.64/27"])]) == [
+  expect worded_problems(service, [studio(["239.2.0.100", "239.2.0.64/27"])]) == [
     `field video: groups 239.2.0.10/31, 239.2.0.12/30, 239.2.0.16/28, 239.2.0.32/27 leak out of zone studio through boundary up`,
     `field video: groups 239.2.0.96/30 leak out of zone studio through boundary up`,
     `field video: groups 239.2.0.101/32, 239.2.0.102/31, 239.2.0.104/29, 239.2.0.112/28, 239.2.0.128/26, 239.2.0.192/29, 239.2.0.200/32 leak out of zone studio through boundary up`,
@@ -86,9 +61,9 @@ test "filters can cover a pool between them, overlapping and in any order" {
 
 test "a pool's addresses outside the scoped block are never blamed" {
   check_config(video(each("232.0.0.0/8", "240.0.0.0-255.255.255.255")), [])
-  expect refusal(video(each("238.255.255.0-240.0.0.5", "0.0.0.0/0")), [])
+  expect worded_problems(video(each("238.255.255.0-240.0.0.5", "0.0.0.0/0")), [])
     == [`field video: groups 239.0.0.0/8 are scoped, but no zone owns them`]
-  expect refusal(video("224.0.0.0/4"), [zone("all", "0.0.0.0/0", [boundary("isp", [])])])
+  expect worded_problems(video("224.0.0.0/4"), [zone("all", "0.0.0.0/0", [boundary("isp", [])])])
     == [`field video: groups 239.0.0.0/8 leak out of zone all through boundary isp`]
 }
 
@@ -102,7 +77,7 @@ test "a pool can span several zones" {
     zone("b", "239.3.1.0/24", [boundary("x", [])]),
     zone("a", "239.3.0.0/24", [boundary("y", [])]),
   ]
-  expect refusal(video("239.2.255.254-239.3.2.0"), zones) == [
+  expect worded_problems(video("239.2.255.254-239.3.2.0"), zones) == [
     `field video: groups 239.2.255.254/31 are scoped, but no zone owns them`,
     `field video: group 239.3.2.0 is scoped, but no zone owns it`,
     `field video: groups 239.3.1.0/24 leak out of zone b through boundary x`,
@@ -112,7 +87,7 @@ test "a pool can span several zones" {
 
 test "every zone that owns part of a pool is checked" {
   org = zone("org", "239.0.0.0/8", [boundary("isp", ["239.1.0.0/17"])])
-  expect refusal(video("239.1.127.0-239.2.0.9"), [campus(), org]) == [
+  expect worded_problems(video("239.1.127.0-239.2.0.9"), [campus(), org]) == [
     `field video: groups 239.1.128.0/17 leak out of zone campus through boundary lab1`,
     `field video: groups 239.1.128.0/17, 239.2.0.0/29, 239.2.0.8/31 leak out of zone org through boundary isp`,
   ]
@@ -145,7 +120,7 @@ test "pools are listed whole among the groups, and the list is checked as the co
     `field backup: group 239.1.200.2 leaks out of zone campus through boundary lab1`,
   ]
 
-  expect refusal(config, [campus()]) == expected
+  expect worded_problems(config, [campus()]) == expected
   expect check_fields(fields, [campus()]) fails groupscope.Refused { problems }
     and problems.map(problem => "{problem}") == expected
 }
