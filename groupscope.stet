@@ -5,7 +5,16 @@ pub module
 
 must be proved
 
-part addresses, notation, walk, copies, standard_types, findings, runs, zones, proofs/reports
+part addresses
+part notation
+part walk
+part copies
+part standard_types
+part findings
+part runs
+part zones
+part wording
+part proofs/reports
 
 import addr
 import net

@@ -35,6 +35,15 @@ pub fn Boundary.stops(self, group: Group) -> Bool {
   @filters.any(filter => filter.matches(group))
 }
 
+// Adding a run's prefixes to a boundary's filters stops all of the run, and cuts off nothing else.
+pub proof fn pasting_stops_just_the_run(run: Pool, boundary: Boundary, mended: Boundary) {
+  require mended.filters == boundary.filters + run.prefixes()
+
+  claim every group: Group {
+    is_filtered(group, mended) == (is_in(group, run) or is_filtered(group, boundary))
+  }
+}
+
 // Checks groups and pools that the caller has already listed.
 pub fn check_fields(fields: [Field], zones: [Zone]) fails Refused {
   claim succeeds == every field in fields { is_pool_allowed(field.pool, zones) }

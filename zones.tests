@@ -1,6 +1,4 @@
-import ./tests/helpers { boundary, field_problems, pool, zone }
-
-fn leak(field: Field, zone: Str, boundary: Str) -> Problem { :leak(Leak { field, zone, boundary }) }
+import ./tests/helpers { boundary, field_problems, leak, zone }
 
 const video = Field { path: "video", pool: Group(239, 1, 2, 3).to_pool() }
 const audio = Field { path: "audio", pool: Group(239, 1, 200, 3).to_pool() }
@@ -79,31 +77,4 @@ test "an address outside the block is accepted, even in a zone that filters noth
     [Field { path: "feed", pool: group.to_pool() }],
     [zone("all", "0.0.0.0/0", [boundary("gap", [])])],
   )
-}
-
-fn video_pool(text: Str) -> Field { Field { path: "video", pool: pool(text) } }
-
-test "each problem of a pool holds its own run, and those with no zone come first" {
-  campus = zone("campus", "239.1.0.0/16", [boundary("lab", ["239.1.64.0/18"])])
-  expect field_problems([video_pool("239.0.255.0-239.2.0.0")], [campus]) == [
-    :no_zone(video_pool("239.0.255.0/24")),
-    :no_zone(video_pool("239.2.0.0")),
-    leak(video_pool("239.1.0.0/18"), "campus", "lab"),
-    leak(video_pool("239.1.128.0/17"), "campus", "lab"),
-  ]
-}
-
-test "runs that touch aren't joined across fields, zones or boundaries of the same name" {
-  (low, high, both) =
-    (video_pool("239.1.0.0/24"), video_pool("239.1.1.0/24"), video_pool("239.1.0.0/23"))
-  open = boundary("wan", [])
-  halves = [boundary("wan", ["239.1.1.0/24"]), boundary("wan", ["239.1.0.0/24"])]
-  expected = [leak(low, "campus", "wan"), leak(high, "campus", "wan")]
-  expect field_problems([low, high], []) == [:no_zone(low), :no_zone(high)]
-  expect field_problems([low, high], [zone("campus", "239.1.0.0/16", [open])]) == expected
-  expect field_problems([both], [zone("campus", "239.1.0.0/16", halves.list())]) == expected
-  expect field_problems(
-    [both],
-    [zone("campus", "239.1.0.0/24", [open]), zone("campus", "239.1.1.0/24", [open])],
-  ) == expected
 }

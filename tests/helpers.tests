@@ -1,6 +1,6 @@
 // What the tests share: short ways to write addresses and zones, and to get a check's problems.
 import groupscope {
-  Boundary, Config, Field, Group, Pool, Prefix, Problem, Zone, check_config, check_fields,
+  Boundary, Config, Field, Group, Leak, Pool, Prefix, Problem, Zone, check_config, check_fields,
 }
 
 pub fn pool(text: Str) -> Pool { Pool.parse(text) else panic("{text} isn't a pool") }
@@ -23,8 +23,19 @@ pub fn campus() -> Zone {
   ])
 }
 
+// The one boundary of this zone has the filters that are given.
+pub fn studio(filters: [Str]) -> Zone { zone("studio", "239.2.0.0/24", [boundary("up", filters)]) }
+
 // A scoped group that campus doesn't own.
 pub const stray: Group = Group(239, 9, 0, 1)
+
+pub data Service { video: Pool }
+
+pub fn video(text: Str) -> Service { Service { video: pool(text) } }
+
+pub fn leak(field: Field, zone: Str, boundary: Str) -> Problem {
+  :leak(Leak { field, zone, boundary })
+}
 
 // Each of these returns an empty list if the check passes.
 

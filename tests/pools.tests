@@ -1,10 +1,8 @@
-// The cases from the tickets for pools, and for wording their runs as prefixes.
-import groupscope { Group, Pool, Prefix, Zone, check_config, check_fields, find_groups }
-import ./helpers { boundary, campus, pool, prefix, worded_problems, zone }
-
-data Service { video: Pool }
-
-fn video(text: Str) -> Service { Service { video: pool(text) } }
+// Which runs of a pool are blamed, and in what order.
+import groupscope { Field, Group, Pool, Prefix, check_config, check_fields, find_groups }
+import ./helpers {
+  boundary, campus, field_problems, leak, pool, prefix, studio, video, worded_problems, zone,
+}
 
 test "only the part of a pool that's past the filter leaks" {
   check_config(video("239.1.0.0/17"), [campus()])
@@ -14,37 +12,6 @@ test "only the part of a pool that's past the filter leaks" {
     == [`field video: group 239.1.128.0 leaks out of zone campus through boundary lab1`]
   expect worded_problems(video("239.1.127.250-239.1.128.1"), [campus()])
     == [`field video: groups 239.1.128.0/31 leak out of zone campus through boundary lab1`]
-}
-
-test "a run that's worded as a prefix is still read and printed as a range" {
-  expect check_config(video("239.1.0.0/16"), [campus()]) fails groupscope.Refused { problems }
-    and problems is [:leak(leak)]
-    and leak.field.pool.first == Group(239, 1, 128, 0)
-    and leak.field.pool.last == Group(239, 1, 255, 255)
-    and "{leak.field.pool}" == "239.1.128.0-239.1.255.255"
-}
-
-fn studio(filters: [Str]) -> Zone { zone("studio", "239.2.0.0/24", [boundary("up", filters)]) }
-
-test "a pool is accepted once its leaks' prefixes are added to the filters" {
-  expect worded_problems(video("239.2.0.0/24"), [studio(["239.2.0.64/26"])]) == [
-    `field video: groups 239.2.0.0/26 leak out of zone studio through boundary up`,
-    `field video: groups 239.2.0.128/25 leak out of zone studio through boundary up`,
-  ]
-  check_config(video("239.2.0.0/24"), [studio(["239.2.0.64/26", "239.2.0.0/26", "239.2.0.128/25"])])
-}
-
-// The narrowest prefix round this run is 239.2.0.0/24, whose other addresses are all filtered.
-test "a run that isn't one prefix is worded without the sound addresses round it" {
-  filters = ["239.2.0.0/26", "239.2.0.192/26"]
-  expect worded_problems(video("239.2.0.0/24"), [studio(filters)]) == [
-    `field video: groups 239.2.0.64/26, 239.2.0.128/26 leak out of zone studio through boundary up`,
-  ]
-}
-
-test "nor does a run with no zone take in a zone beside it" {
-  expect worded_problems(video("239.0.0.0/14"), [zone("low", "239.0.0.0/16", [])])
-    == [`field video: groups 239.1.0.0/16, 239.2.0.0/15 are scoped, but no zone owns them`]
 }
 
 test "filters can cover a pool between them, overlapping and in any order" {
@@ -93,6 +60,33 @@ test "every zone that owns part of a pool is checked" {
   ]
 }
 
+fn video_field(text: Str) -> Field { Field { path: "video", pool: pool(text) } }
+
+test "each problem of a pool holds its own run, and those with no zone come first" {
+  campus = zone("campus", "239.1.0.0/16", [boundary("lab", ["239.1.64.0/18"])])
+  expect field_problems([video_field("239.0.255.0-239.2.0.0")], [campus]) == [
+    :no_zone(video_field("239.0.255.0/24")),
+    :no_zone(video_field("239.2.0.0")),
+    leak(video_field("239.1.0.0/18"), "campus", "lab"),
+    leak(video_field("239.1.128.0/17"), "campus", "lab"),
+  ]
+}
+
+test "runs that touch aren't joined across fields, zones or boundaries of the same name" {
+  (low, high, both) =
+    (video_field("239.1.0.0/24"), video_field("239.1.1.0/24"), video_field("239.1.0.0/23"))
+  open = boundary("wan", [])
+  halves = [boundary("wan", ["239.1.1.0/24"]), boundary("wan", ["239.1.0.0/24"])]
+  expected = [leak(low, "campus", "wan"), leak(high, "campus", "wan")]
+  expect field_problems([low, high], []) == [:no_zone(low), :no_zone(high)]
+  expect field_problems([low, high], [zone("campus", "239.1.0.0/16", [open])]) == expected
+  expect field_problems([both], [zone("campus", "239.1.0.0/16", halves.list())]) == expected
+  expect field_problems(
+    [both],
+    [zone("campus", "239.1.0.0/24", [open]), zone("campus", "239.1.1.0/24", [open])],
+  ) == expected
+}
+
 data Mixed { control: Group, sites: Map<Text, List<Pool>>, note: Prefix, backup: Group }
 
 test "pools are listed whole among the groups, and the list is checked as the configuration is" {
@@ -123,17 +117,4 @@ test "pools are listed whole among the groups, and the list is checked as the co
   expect worded_problems(config, [campus()]) == expected
   expect check_fields(fields, [campus()]) fails groupscope.Refused { problems }
     and problems.map(problem => "{problem}") == expected
-}
-
-data Relayed { control: Group, relays: Map<Pool, Pool> }
-
-test "a whole refusal words a run as a prefix, and a pool in its path as a range" {
-  config = Relayed {
-    control: Group(239, 9, 0, 1),
-    relays: Map.of_pairs([(pool("239.1.0.0/24"), pool("239.1.200.0/24"))]),
-  }
-
-  expect check_config(config, [campus()]) fails groupscope.Refused { problems }
-    and "{groupscope.Refused { problems }}"
-      == `field control: group 239.9.0.1 is scoped, but no zone owns it; field "relays[239.1.0.0-239.1.0.255]": groups 239.1.200.0/24 leak out of zone campus through boundary lab1`
 }
