@@ -30,7 +30,7 @@ test "IPv6 isn't read, even if it holds an IPv4 address" {
   expect Prefix.parse(each("ff05::/16", "::ffff:239.0.0.0/104")) is none
 }
 
-test "what's printed reads back" (group: Group) {
+test "a printed group or prefix reads back" (group: Group) {
   expect Group.parse("{group}") == group
   for length in 0..=32 {
     prefix = Prefix(Group { bits: group.bits & mask(length) }, length)

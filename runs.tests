@@ -33,7 +33,7 @@ test "a pool that's exactly a prefix splits into just that one" (group: Group) {
   }
 }
 
-test "any other pool splits into prefixes that stay inside it" {
+test "a pool that isn't one prefix splits into prefixes that stay inside it" {
   expect split("239.0.0.10-239.0.0.63")
     == ["239.0.0.10/31", "239.0.0.12/30", "239.0.0.16/28", "239.0.0.32/27"]
   expect split("239.0.0.0-239.0.0.6") == ["239.0.0.0/30", "239.0.0.4/31", "239.0.0.6/32"]

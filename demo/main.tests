@@ -24,7 +24,8 @@ test "the sample station is refused" with scenarios {
   })
 }
 
-test "it's accepted once the filter is widened and the stray group is moved" with scenarios {
+test "the sample is accepted once its filter is widened and its stray group is moved"
+    with scenarios {
   moved = station.utf8_lossy().replace("239.9.0.1", "239.1.0.3")
   run_demo(moved, network.utf8_lossy().replace("/17", "/16"), outcome => {
     expect outcome == CommandResult { stdout: "accepted\n" }

@@ -148,7 +148,7 @@ test "a copy with another name has its groups and pools checked" {
   ]
 }
 
-test "so does a copy from before pools" {
+test "a copy from before pools has its groups checked" {
   expect problems(RadioStation { feeds: [radio.news] })
     == [`field "feeds[0].group": group 239.9.0.1 is scoped, but no zone owns it`]
 }
@@ -170,7 +170,7 @@ test "the program's own Group and Pool are just records" {
   expect problems((group, Pool { first: group, last: group })).is_empty()
 }
 
-test "they still are in a module called groupscope, or if they're read from text" {
+test "neither a module's name nor being read from text makes a type a copy's" {
   group = lookalike.Group { bits: 0xef09_0001 }
   expect problems((group, lookalike.Pool { first: group, last: group })).is_empty()
   expect problems(teams.Group { bits: 0xef09_0001 }).is_empty()
@@ -200,7 +200,7 @@ test "any copy's group is found as this copy's is, in each holder" (group: group
   expect find_groups([radio.OldGroup { bits: group.bits }]) == find_groups([group])
 }
 
-test "so is its pool" (pool: groupscope.Pool) {
+test "any copy's pool is found as this copy's is, in each holder" (pool: groupscope.Pool) {
   expect everywhere(renamed.Pool.parse("{pool}") else panic("it reads back")) == everywhere(pool)
   expect everywhere(vendored.Pool.parse("{pool}") else panic("it reads back")) == everywhere(pool)
 }
@@ -208,7 +208,7 @@ test "so is its pool" (pool: groupscope.Pool) {
 type Scoped = renamed.Group where it.is_admin_scoped()
 type Video = distinct renamed.Pool
 
-test "and so are refined and distinct types over them" {
+test "a copy's group or pool is found under a refined or distinct type" {
   scoped: Scoped = feeds.sport.group
   expect find_groups((scoped, Video(feeds.sport.video))).map(field => "{field.path} {field.pool}")
     == ["0 239.9.0.1", "1 239.9.1.0-239.9.1.255"]

@@ -36,7 +36,7 @@ fn listed_by_hand(routes: [Route]) -> List<Pool> {
   })
 }
 
-test "nor does it hide another part of a tuple, a case, an array or an entry" (a: Route, b: Route) {
+test "a careless search hides nothing in a tuple, case, array or entry" (a: Route, b: Route) {
   expected = listed_by_hand([a, b])
   expect groups_in((a, b)) == expected
   expect groups_in(Pair.both(a, b)) == expected
@@ -44,7 +44,7 @@ test "nor does it hide another part of a tuple, a case, an array or an entry" (a
   expect groups_in(Map.of_pairs([(a, b)])) == expected
 }
 
-test "nor another item of a collection" (members: Set<Route>) {
+test "a careless search hides no other item of a collection" (members: Set<Route>) {
   routes = members.keys()
   expected = listed_by_hand(routes)
   expect groups_in(routes) == expected
