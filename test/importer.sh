@@ -3,15 +3,9 @@
 # would stop their release. This adds the package to a new program whose types are wide, hold
 # themselves, or have a walk of their own that claims nothing.
 set -eu
+. test/support/scratch.sh
 
-package=$PWD
-project=$(mktemp -d)
-trap 'rm -rf "$project"' EXIT
-
-cd "$project"
-stet new . tool empty
-rm -f src/*
-stet add "$package" net/groupscope
+new_program
 
 # Writes $1 times four named parts.
 parts() {

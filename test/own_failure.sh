@@ -1,15 +1,9 @@
 #!/bin/sh
 # Runs README.md's program that ends with a failure of its own, which has to log every problem.
 set -eu
+. test/support/scratch.sh
 
-package=$PWD
-project=$(mktemp -d)
-trap 'rm -rf "$project"' EXIT
-
-cd "$project"
-stet new . tool empty
-rm -f src/*
-stet add "$package" net/groupscope
+new_program
 
 sed -n '/^## Logging a refusal/,/^```$/p' "$package/README.md" | sed '1,/^```stet$/d; $d' \
   > src/main.stet

@@ -2,37 +2,15 @@
 # If the search can't read what comes from a second copy of this package, that has to be a compile
 # error, which says so. If it compiled, the groups inside would never be checked.
 set -eu
+. test/support/scratch.sh
 
-package=$PWD
-work=$(mktemp -d)
-trap 'rm -rf "$work"' EXIT
-
-mkdir "$work/later" "$work/feeds" "$work/program"
-cd "$work/later"
-stet new . package empty --name groupscope
-rm -f ./*.tests
-
-# This library lends its fields to its own copy's search, which isn't the program's.
-cd "$work/feeds"
-stet new . package empty --name feeds
-rm -f ./*.tests
+copy_fixture feeds
 stet add "$package" mc/groupscope
-cat > feeds.stet <<'END'
-pub module
 
-import mc/groupscope { Config, Group }
+cd "$scratch"
+stet new later package empty --name groupscope
 
-pub type Private { group: Group }
-pub Private is Config { may read }
-
-pub data Skipping { group: Group, retired: Group? = none }
-Skipping is Config { skip retired }
-END
-
-cd "$work/program"
-stet new . tool empty
-rm -f src/*
-stet add "$package" net/groupscope
+new_program
 stet add ../feeds tv/feeds
 
 # Expects that a program with the import $1 can't have a field of type $2 in its configuration.
