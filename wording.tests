@@ -1,5 +1,6 @@
 import ./tests/helpers {
-  campus, config_problems, pool, stray, studio, video, worded_problems, zone,
+  boundary, campus, config_problems, field_problems, pool, stray, studio, video, worded_problems,
+  zone,
 }
 
 // A whole refusal.
@@ -87,6 +88,23 @@ test "a log gets all of a run's prefixes, even if it takes 62" {
 }
 
 // Quotes and escapes.
+
+test "a path is in quotes unless it's a plain word of up to 63 bytes" {
+  word = "a".repeat(63)
+  (path, shown) = each((word, word), ("{word}a", "\"{word}a\""), (`a\b`, `"a\x5cb"`))
+  expect field_problems([Field { path, pool: stray.to_pool() }], []).map(problem => "{problem}")
+    == ["field {shown}: group 239.9.0.1 is scoped, but no zone owns it"]
+}
+
+data Sender { video: Group }
+
+test "a zone's or a boundary's name is in quotes unless it's a plain word" {
+  open = zone("main campus", "239.9.0.0/16", [boundary("Gi0/1.100", []), boundary("", [])])
+  expect worded_problems(Sender { video: stray }, [open]) == [
+    `field video: group 239.9.0.1 leaks out of zone "main campus" through boundary Gi0/1.100`,
+    `field video: group 239.9.0.1 leaks out of zone "main campus" through boundary ""`,
+  ]
+}
 
 test "a name can't add a line to a refusal" {
   field = Field { path: "feeds[a\nb]", pool: Group(239, 1, 2, 3).to_pool() }

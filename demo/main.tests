@@ -32,6 +32,13 @@ test "the sample is accepted once its filter is widened and its stray group is m
   })
 }
 
+test "the demo logs its usage if it has no arguments" with scenarios {
+  scenarios.run(main, autostart: false, () => {
+    expect run_command("")
+      == CommandResult { exit_code: 2, stderr: "usage: demo STATION.json NETWORK.json\n" }
+  })
+}
+
 test "a zone can't leave out its boundaries" {
   expect json.decode_strict<Network>(
     `{"zones":[{"name":"a","prefix":"239.0.0.0/8"}]}`

@@ -53,6 +53,12 @@ for declaration in 'type Output = off | to(Sender)' 'type Output = distinct Send
   refused Output "$declaration" 'type Sender { group: Group }'
 done
 
+# A type that skips a field for another trait has to say whether the search may read it.
+set -- 'import json { Json }' 'data Sender { group: Group, retired: Group? = none }' \
+  'Sender is Json { skip retired }'
+refused Sender "$@"
+accepted Sender "$@" 'Sender is groupscope.Config { may read }'
+
 refused 'Heap<Group>'
 refused 'Map<Sender, Int>' 'type Sender { group: Group }' \
   'Sender is Shown { fn text(self) -> Text { "{@group}" } }'

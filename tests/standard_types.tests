@@ -1,10 +1,11 @@
 import addr
-import groupscope { Config, Field, Group, find_groups }
+import groupscope { Config, Field, Group, Prefix, check_config, find_groups }
 import net
 import settings
 import system
 import time
 import uuid
+import ./helpers { boundary, prefix, worded_problems, zone }
 
 const first = Group(239, 0, 0, 1)
 const second = Group(239, 0, 0, 2)
@@ -68,6 +69,16 @@ test "a map's keys are searched too" {
   ]
 }
 
+data Router { routes: Map<Prefix, Group> }
+
+test "a prefix that's a map's key is in the path, and isn't blamed" {
+  router = Router { routes: Map.of_pairs([(prefix("239.9.0.0/16"), Group(239, 1, 200, 2))]) }
+  campus = zone("campus", "239.1.0.0/16", [boundary("lab1", ["239.1.0.0/17"])])
+  expect worded_problems(router, [campus]) == [
+    `field "routes[239.9.0.0/16]": group 239.1.200.2 leaks out of zone campus through boundary lab1`,
+  ]
+}
+
 test "a key goes into a path just as it's printed" (name: Text) {
   key = each(name, "{name.repeat(10)} East.1[{"a".repeat(2000)}]\n")
   expect find_groups(Holder { items: Map.of_pairs([(key, first)]) })
@@ -111,6 +122,23 @@ data Ordinary {
 test "a configuration can hold the usual types beside its groups" {
   config = Holder<(Ordinary?, Group)> { items: (none, first) }
   expect find_groups(config) == [Field { path: "items.1", pool: first.to_pool() }]
+}
+
+type Word = distinct u32
+data Words { bits: u32, word: Word, listed: List<u32>, keyed: Map<u32, u32>, pair: (u32, u32) }
+
+test "a u32 is never taken for an address" {
+  bits: u32 = 0xef09_0001
+  words = Words {
+    bits,
+    word: Word(bits),
+    listed: [bits],
+    keyed: Map.of_pairs([(bits, bits)]),
+    pair: (bits, bits),
+  }
+
+  expect find_groups(words).is_empty()
+  check_config(words, [])
 }
 
 // Secret has no line, since a package has to be trusted before it can import `settings`.

@@ -2,6 +2,8 @@
 import groupscope {
   Boundary, Config, Field, Group, Leak, Pool, Prefix, Refused, Zone, check_config, find_groups,
 }
+import json { Json }
+import ./helpers { stray, worded_problems }
 
 const group = Group(239, 1, 2, 3)
 
@@ -95,6 +97,17 @@ Private is Config {
 
 test "a type can lend its private fields, and leave one out" {
   expect paths(Private { group, retired: group }) == ["group"]
+}
+
+// Without its line for Config, this doesn't compile (test/hidden_groups.sh).
+data Sender { group: Group, retired: Group? = none }
+
+Sender is Json { skip retired }
+Sender is Config { may read }
+
+test "a field that's only skipped for JSON is still checked" {
+  expect worded_problems(Sender { group: Group(224, 0, 0, 251), retired: stray }, [])
+    == ["field retired: group 239.9.0.1 is scoped, but no zone owns it"]
 }
 
 data Site { zones: List<Zone>, group: Group }
