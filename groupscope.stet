@@ -5,16 +5,8 @@ pub module
 
 must be proved
 
-part addresses
-part notation
-part walk
-part copies
-part standard_types
-part findings
-part runs
-part zones
-part wording
-part proofs/reports
+part addresses, notation, standard_types, walk, copies, findings
+part runs, zones, wording, proofs/reports
 
 import addr
 import net

@@ -102,6 +102,7 @@ pub i32 is Leaf
 pub i128 is Leaf
 pub u8 is Leaf
 pub u16 is Leaf
+pub u32 is Leaf
 pub u64 is Leaf
 pub F32 is Leaf
 pub F64 is Leaf
@@ -123,12 +124,4 @@ every Decimal is Config {
 every Index is Config {
   fn collect_groups(self, _: Str, edit _: List<Field>) {}
   spec fn groups_at(self, _: [u8]) -> [Finding] { [] }
-}
-
-// No type meets this, so each that's left is a compile error. Without the block, the error for one
-// that skips a field only for a second copy's Config wouldn't have the advice in Config's `else`.
-trait Unsearchable {}
-
-every other Unsearchable is Config {
-  fn collect_groups(self, _: Str, edit _: List<Field>) {}
 }

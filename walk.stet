@@ -3,10 +3,8 @@
 part of groupscope
 
 // A type that can be searched for Groups and Pools. Records, variants and tuples meet it if their
-// parts do.
-//
-// There's no block for `every other type`, on purpose. It would take a type whose fields it can't
-// see to hold no group, and a leak would pass unnoticed.
+// parts do. A type that the search can't see into is a compile error, since taking it to hold no
+// group would let a leak pass unnoticed.
 pub trait Config reads {
   else "If it's yours, and has private fields or skips some for another trait, write `T is Config \{ may read }` in its module. If it holds no group, the record that has it can leave it out, by `is Config \{ skip field }`. If it or its `Config` comes from a second copy of groupscope, have the program and its libraries add the same version, under the same name."
 
@@ -20,10 +18,11 @@ pub trait Config reads {
   // `collect_groups` can leave it out, and then has nothing to prove.
   spec groups_at(self, _path: [u8]) -> [Finding] { [:unknown] }
 
-  // These two are for a second copy's types (copies.stet). `copied_pool` has the addresses of that
-  // copy's Group or Pool, or of the u32 inside one.
-  internal const search_role: Role = :other
-  internal copied_pool(self) -> Pool? uses nothing { none }
+  // These two, and each line below that says `copy` or `copied`, are for a second copy of this
+  // package (copies.stet). They do nothing to the search of any other type. They're here because a
+  // trait has just one block for each shape, so a copy's types come through the same ones.
+  internal const copy_role: CopyRole = :other
+  internal copied_group(self) -> Group? uses nothing { none }
 }
 
 // Lists a configuration's groups and pools, scoped or not, in the order that its fields are
@@ -78,26 +77,8 @@ every Leaf is Config {
 pub Prefix is Leaf
 
 every record of Config is Config {
-  search_role = role_of_record<Self>()
-
-  fn copied_pool(self) -> Pool? {
-    if Self.search_role is not :group | :pool { return none }
-
-    var whole: Pool? = none
-    for part in Self {
-      next = try self[part].copied_pool()
-      whole = if whole is some(so_far) { so_far.stretched_to(next) } else { next }
-    }
-
-    whole
-  }
-
   fn collect_groups(self, path: Str, edit found: List<Field>) {
-    if Self.search_role is :prefix { return }
-    if @copied_pool() is some(pool) {
-      found.push(Field { path, pool })
-      return
-    }
+    if is_copied_address<Self>() { return collect_copied(self, path, edit found) }
 
     spec var done = List<Finding>()
     for part in Self {
@@ -116,8 +97,7 @@ every record of Config is Config {
   }
 
   spec fn groups_at(self, path: [u8]) -> [Finding] {
-    if Self.search_role is :prefix { return [] }
-    if @copied_pool() is some(pool) { return [:pool(path, pool)] }
+    if is_copied_address<Self>() { return copied_at(self, path) }
 
     var all = List<Finding>()
     for part in Self {
@@ -126,14 +106,14 @@ every record of Config is Config {
 
     all
   }
+
+  copy_role = role_of_record<Self>()
+  fn copied_group(self) -> Group? { group_in(self, "bits") }
 }
 
 every variant of Config is Config {
-  search_role = role_of(Self.facts.full_name, Self.facts.has_line<FromText>(), [])
-
   fn collect_groups(self, path: Str, edit found: List<Field>) {
-    // Naming this works it out, which refuses a second copy's address that isn't a record.
-    _ = Self.search_role
+    refuse_unreadable_copy<Self>()
 
     match self {
       for case(values) => {
@@ -172,14 +152,14 @@ every variant of Config is Config {
 
     all
   }
+
+  copy_role = role_of_variant<Self>()
 }
 
 // A refined or distinct type, a Box or a Frozen.
 every wrapper of Config is Config {
-  search_role = role_of(Self.facts.full_name, Self.facts.has_line<FromText>(), [])
-
   fn collect_groups(self, path: Str, edit found: List<Field>) {
-    _ = Self.search_role  // As in a variant, this is for what it refuses.
+    refuse_unreadable_copy<Self>()
 
     for part in Self { self[part].collect_groups(path, edit found) }
   }
@@ -189,6 +169,17 @@ every wrapper of Config is Config {
     for part in Self { all += self[part].groups_at(path) }
     all
   }
+
+  copy_role = role_of_wrapper<Self>()
+}
+
+// No type meets Unsearchable, so this block accepts nothing, and only changes an error's words.
+// Without it, a type that skips a field for another trait would get Stet's advice in place of
+// Config's. It has to be the last block, so groupscope.stet lists this file after standard_types.
+trait Unsearchable {}
+
+every other Unsearchable is Config {
+  fn collect_groups(self, _: Str, edit _: List<Field>) {}
 }
 
 fn named_path(path: Str, name: Str) -> Text {
