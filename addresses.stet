@@ -65,6 +65,11 @@ pub fn Group.to_pool(self) -> Pool {
   Pool { first: self, last: self }
 }
 
+// The pool's address, or none if it has more than one.
+fn Pool.only_group(self) -> Group? {
+  if @first == @last { @first } else { none }
+}
+
 // The pool of all the addresses that the prefix matches.
 pub fn Prefix.to_pool(self) -> Pool {
   claim every group: Group { is_in(group, result) == has_prefix(group, self) } by {

@@ -66,7 +66,7 @@ pub Group is Shown, FromText {
   fn text(self) -> Text {
     claim result == ip_dotted(@bits)
 
-    "{addr.Addr.v4(@bits)}"
+    addr.Addr.v4(@bits).text()
   }
 
   fn read(text: Str) -> Group? {
@@ -98,7 +98,7 @@ pub Pool is Shown, FromText {
   fn text(self) -> Text {
     claim result == if @first == @last { ip_dotted(@first.bits) } else { as_range(self) }
 
-    if @first == @last { "{@first}" } else { "{@first}-{@last}" }
+    if @only_group() is some(group) { "{group}" } else { "{@first}-{@last}" }
   }
 
   fn read(text: Str) -> Pool? {

@@ -5,18 +5,28 @@ part of groupscope
 // A LogLine escapes names and map keys, so that one can't pass for a line of its own.
 pub Problem is Shown {
   fn text(self) -> LogLine {
+    field = @field()
+    path = shortened(field.path)
+    groups = as_groups(field.pool)
+    number: Number = if field.pool.only_group() is none { :plural } else { :singular }
     match self {
-      :leak(Leak { field, zone, boundary }) => if field.pool.first == field.pool.last {
-        "field {shortened(field.path)}: group {field.pool} leaks out of zone {zone} through boundary {boundary}"
-      } else {
-        "field {shortened(field.path)}: {as_prefixes(field.pool)} leak out of zone {zone} through boundary {boundary}"
-      }
-      :no_zone(field) => if field.pool.first == field.pool.last {
-        "field {shortened(field.path)}: group {field.pool} is scoped, but no zone owns it"
-      } else {
-        "field {shortened(field.path)}: {as_prefixes(field.pool)} are scoped, but no zone owns them"
-      }
+      :leak(Leak { zone, boundary, .. }) =>
+        "field {path}: {groups} {number.leak} out of zone {zone} through boundary {boundary}"
+      :no_zone(_) => "field {path}: {groups} {number.be} scoped, but no zone owns {number.pronoun}"
     }
+  }
+}
+
+// The words that agree with "group" or "groups". As Texts, they'd be checked for quoting each time.
+table Number | leak: LogLine | be: LogLine | pronoun: LogLine {
+  singular   | "leaks"       | "is"        | "it"
+  plural     | "leak"        | "are"       | "them"
+}
+
+fn Problem.field(self) -> read Field {
+  match self {
+    :leak(leak) => leak.field
+    :no_zone(field) => field
   }
 }
 
@@ -29,9 +39,11 @@ fn shortened(path: Str) -> Text {
   if path.size <= 1000 { path } else { "{path.first_bytes(480)}...{path.last_bytes(480)}" }
 }
 
-// Words a run so that it can be pasted into a boundary's filters. One prefix round the whole run
-// could blame sound addresses, so it may take several. Joined as a Text, they'd get quotes.
-fn as_prefixes(run: Pool) -> LogLine {
+// Words a run so that it can be pasted into a boundary's filters. One prefix round a long run could
+// blame sound addresses, so it may take several. Joined as a Text, they'd get quotes.
+fn as_groups(run: Pool) -> LogLine {
+  if run.only_group() is some(group) { return "group {group}" }
+
   prefixes = run.prefixes()
   var line: LogLine = "groups {prefixes[0]}"
   for prefix in prefixes[1..] { line = "{line}, {prefix}" }
