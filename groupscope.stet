@@ -5,8 +5,17 @@ pub module
 
 must be proved
 
-part addresses, notation, standard_types, walk, copies, findings
-part runs, zones, wording, proofs/reports
+// The types that a user meets, and their text.
+part addresses, zones, problems, notation, wording
+
+// The search, which finds a configuration's groups and pools.
+part standard_types, walk, copies
+
+// The check of what was found.
+part checks, runs
+
+// What the claims mean, and the lemmas behind them. None of this runs.
+part rule, report, findings, proofs/reports
 
 import addr
 import net
