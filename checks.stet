@@ -44,36 +44,35 @@ fn problems_of(field: Field, zones: [Zone]) -> List<Problem> {
   claim result == field_report(field, zones)
 
   proof report_is_exact(field, zones)
-  if field.pool.first == field.pool.last {
-    group_problems(field, zones)
-  } else {
-    pool_problems(field, zones)
+  match field.pool.only_group() {
+    some(group) => group_problems(field.path, group, zones)
+    none => pool_problems(field, zones)
   }
 }
 
 // `pool_problems` would give a lone group the same answer, but takes up to five times as long.
-fn group_problems(field: Field, zones: [Zone]) -> List<Problem> {
-  proved require field.pool.first == field.pool.last
+fn group_problems(path: Str, group: Group, zones: [Zone]) -> List<Problem> {
+  claim result == field_report(lone_field(path, group), zones)
 
-  claim result == field_report(field, zones)
-
-  proof lone_stray(field, zones)
-  group = field.pool.first
+  proof lone_stray(path, group, zones)
   if not group.is_admin_scoped() { return [] }
-  if not zones.any(zone => zone.owns(group)) { return [:no_zone(field)] }
-  zones.flat_map(zone => if zone.owns(group) { zone.leaks_of(field) } else { [] })
-}
-
-fn Zone.leaks_of(self, field: Field) -> List<Problem> {
-  spec group = field.pool.first
-
-  claim if group == field.pool.last and starts_with_239(group) and has_prefix(group, @prefix) {
-    result == zone_report(field, self)
+  if not zones.any(zone => zone.owns(group)) {
+    return [:no_zone(Field { path, pool: group.to_pool() })]
   }
 
-  proof lone_leaks(field, self)
+  zones.flat_map(zone => if zone.owns(group) { zone.group_leaks(path, group) } else { [] })
+}
+
+// The leaks of a scoped group that this zone owns.
+fn Zone.group_leaks(self, path: Str, group: Group) -> List<Problem> {
+  claim if starts_with_239(group) and has_prefix(group, @prefix) {
+    result == zone_report(lone_field(path, group), self)
+  }
+
+  proof lone_leaks(path, group, self)
   @boundaries.filter_map(boundary => {
-    if boundary.stops(field.pool.first) { return none }
+    if boundary.stops(group) { return none }
+    field = Field { path, pool: group.to_pool() }
     Problem.leak(Leak { field, zone: @name, boundary: boundary.name })
   })
 }
