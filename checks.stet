@@ -52,9 +52,11 @@ fn problems_of(field: Field, zones: [Zone]) -> List<Problem> {
 
 // `pool_problems` would give a lone group the same answer, but takes up to five times as long.
 fn group_problems(path: Str, group: Group, zones: [Zone]) -> List<Problem> {
-  claim result == field_report(lone_field(path, group), zones)
+  spec lone = Field { path, pool: Pool { first: group, last: group } }
 
-  proof lone_stray(path, group, zones)
+  claim result == field_report(lone, zones)
+
+  proof lone_stray(lone, zones)
   if not group.is_admin_scoped() { return [] }
   if not zones.any(zone => zone.owns(group)) {
     return [:no_zone(Field { path, pool: group.to_pool() })]
@@ -65,11 +67,13 @@ fn group_problems(path: Str, group: Group, zones: [Zone]) -> List<Problem> {
 
 // The leaks of a scoped group that this zone owns.
 fn Zone.group_leaks(self, path: Str, group: Group) -> List<Problem> {
+  spec lone = Field { path, pool: Pool { first: group, last: group } }
+
   claim if starts_with_239(group) and has_prefix(group, @prefix) {
-    result == zone_report(lone_field(path, group), self)
+    result == zone_report(lone, self)
   }
 
-  proof lone_leaks(path, group, self)
+  proof lone_leaks(lone, self)
   @boundaries.filter_map(boundary => {
     if boundary.stops(group) { return none }
     field = Field { path, pool: group.to_pool() }

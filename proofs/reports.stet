@@ -36,31 +36,29 @@ proof fn last_run_fits(a: [Pool], b: [Pool]) {
 
 // A pool of one address is its own only run, or has none.
 
-spec fn lone_field(path: Str, group: Group) -> Field {
-  Field { path, pool: Pool { first: group, last: group } }
-}
-
-proof fn lone_stray(path: Str, group: Group, zones: [Zone]) {
-  spec field = lone_field(path, group)
+proof fn lone_stray(field: Field, zones: [Zone]) {
+  require field.pool.first == field.pool.last
 
   claim stray_report(field, zones)
-    == if is_stray(group, zones) { [Problem.no_zone(field)] } else { [] }
+    == if is_stray(field.pool.first, zones) { [Problem.no_zone(field)] } else { [] }
 
-  if is_stray(group, zones) { runs_are_unique(stray_runs(field.pool, zones), [field.pool]) }
+  if is_stray(field.pool.first, zones) {
+    runs_are_unique(stray_runs(field.pool, zones), [field.pool])
+  }
 }
 
-proof fn lone_leak(path: Str, group: Group, zone: Zone, boundary: Boundary) {
-  spec field = lone_field(path, group)
+proof fn lone_leak(field: Field, zone: Zone, boundary: Boundary) {
+  require field.pool.first == field.pool.last
 
   claim boundary_report(field, zone, boundary) == as_lone_leak(field, zone, boundary)
 
-  if leaks(group, zone, boundary) {
+  if leaks(field.pool.first, zone, boundary) {
     runs_are_unique(leak_runs(field.pool, zone, boundary), [field.pool])
   }
 }
 
-proof fn lone_leaks(path: Str, group: Group, zone: Zone) {
-  spec field = lone_field(path, group)
+proof fn lone_leaks(field: Field, zone: Zone) {
+  require field.pool.first == field.pool.last
 
   claim zone_report(field, zone)
     == zone.boundaries.flat_map(boundary => as_lone_leak(field, zone, boundary))
@@ -68,7 +66,7 @@ proof fn lone_leaks(path: Str, group: Group, zone: Zone) {
   prove every boundary in zone.boundaries {
     boundary_report(field, zone, boundary) == as_lone_leak(field, zone, boundary)
   } by {
-    lone_leak(path, group, zone, boundary)
+    lone_leak(field, zone, boundary)
   }
 }
 
