@@ -4,9 +4,7 @@ set -eu
 . test/support/scratch.sh
 
 new_program
-
-sed -n '/^## Logging a refusal/,/^```$/p' "$package/README.md" | sed '1,/^```stet$/d; $d' \
-  > src/main.stet
+readme_block 'Logging a refusal' stet > src/main.stet
 
 # Runs the program, and writes the whole problems that it logs to a file, one on each line.
 log_problems() {

@@ -20,3 +20,8 @@ copy_fixture() {
   cp -R "$package/fixtures/$1" "$scratch"
   cd "$scratch/$1"
 }
+
+# Prints README.md's first block in the language $2 below the heading $1.
+readme_block() {
+  sed -n "/^## $1\$/,\$p" "$package/README.md" | sed "1,/^\`\`\`$2\$/d" | sed '/^```$/,$d'
+}
